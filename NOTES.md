@@ -1,0 +1,34 @@
+# Notes
+
+## Open questions about the spec
+- **Which threshold does the clock cross?** We take 70%, the one at which it counts as high. The I²C
+  standard measures setup to the clock's 30% point, which is stricter by one clock rise time.
+- **Can the two lines have different loads?** The spec gives one bus capacitance, but speaks of "bus
+  loads". With equal loads, a larger resistance delays both lines alike, so it can stop the clock
+  from getting high but can never cause a setup violation. So the data line may be given its own load.
+- **How long is the setup window?** The spec doesn't say. It's an option, and its default is what I²C
+  asks for at that clock rate.
+- **What if the clock never reaches 70%?** Then the bit has no setup window. It's flagged as
+  *unclocked* and not as violated, and the resistance doesn't pass.
+- **What if a 1 rises so slowly that it's still low for the whole window?** By the spec's rule that's
+  no violation, yet the receiver reads a 0. It's flagged as *misread*, and the resistance doesn't pass.
+
+## Rules that must always hold
+1. A line is high only once it has reached 70% of supply, and low only at or below 30%. Anything in
+   between is undefined.
+2. A bit is flagged as violated exactly when its data is neither high for the whole setup window nor
+   low for the whole of it. The window ends where the clock crosses 70%.
+3. A resistance never passes if the receiver would miss a bit or read the wrong value.
+4. Every sample is taken at a whole nanosecond.
+5. Tick labels never overlap.
+6. The picture and the table tell the same story: each crossing is marked where it happens, the
+   shading covers just the undefined stretches, and each bad bit is marked.
+
+## Other rules
+- A released line rises from 0 V as 1 − e^(−t/RC). A line that's pulled down is at 0 V at once.
+- Both lines are low before the first bit and after the last.
+- Each bit starts with the clock falling. The data changes a quarter of a period later, and the clock
+  is released at half a period.
+- Those times are rounded down to a nanosecond from the start of the pattern, so they don't drift.
+- A crossing is at the first whole nanosecond at which the line is past the threshold.
+- The setup window includes both of its ends, and may reach back into earlier bits.
