@@ -3,12 +3,13 @@ import cli
 import io
 import ./options { Options }
 import ./report
-import ./rise { Rise }
+import ./timing { Trace }
 
 fn main() -> u8 {
   given = cli.read<Options>("pullup") catch e { return cli.report(e) }
-  rises = given.resistances.map(each => (each.ohms, Rise(each.ohms, given.capacitance.farads)))
-  io.write_stdout(report.rise_table(given.supply.volts, rises)) catch e {
+  bus = given.bus()
+  traces = given.resistances.map(resistance => Trace(bus, resistance.ohms))
+  io.write_stdout(report.rise_table(bus, traces)) catch e {
     return io.report(1, "pullup: can't print the table: {e}")
   }
 

@@ -1,17 +1,68 @@
 // These tests run the real main on a simulated machine.
 import server/scenarios { CommandResult, run_command }
+import ./bus { usual_setup }
+
+// A later use of an option overrides the one here.
+const fast_bus = "--supply 3.3 --capacitance 200p --clock 400k --bits 1011_0010"
 
 fn with_tool(scene: fn()) { scenarios.run(main, autostart: false, scene) }
 
 test "the table has a row for each resistance" with scenarios {
   with_tool(() => {
-    expect run_command("--supply 3.3 --capacitance 200p 1k 4k7") == CommandResult {
+    expect run_command("{fast_bus} 1k 4k7 10k") == CommandResult {
       stdout: """
-        Pull-up  Rise 30-70%   Slew rate  High after
-           1 kΩ     169.5 ns  7.789 V/µs      241 ns
-         4.7 kΩ     796.5 ns  1.657 V/µs     1132 ns
+        Pull-up  Line  Rise 30-70%    Slew rate  High after  Bits
+           1 kΩ  both     169.5 ns   7.789 V/µs      241 ns  setup met
+         4.7 kΩ  both     796.5 ns   1.657 V/µs     1132 ns  setup met
+          10 kΩ  both     1.695 µs  0.7789 V/µs     2408 ns  8 unclocked
 
         """,
     }
+  })
+}
+
+test "lines with different loads each have a row" with scenarios {
+  with_tool(() => {
+    expect run_command("{fast_bus} --data-capacitance 400p 4k7") == CommandResult {
+      stdout: """
+        Pull-up  Line   Rise 30-70%    Slew rate  High after  Bits
+         4.7 kΩ  clock     796.5 ns   1.657 V/µs     1132 ns  3 violated
+                 data      1.593 µs  0.8287 V/µs     2264 ns
+
+        """,
+    }
+  })
+}
+
+test "the setup window follows the clock rate, unless it's given" with scenarios {
+  rates = [1, 100_000, 100_001, 400_000, 400_001, 1_000_000, 1_000_001]
+  expect rates.map(rate => Int(usual_setup(rate))) == [250, 250, 100, 100, 50, 50, 10]
+  with_tool(() => {
+    expect run_command("{fast_bus} --setup 625n 1k").stdout.contains("setup met")
+    expect run_command("{fast_bus} --setup 0.626us 1k").stdout.contains("3 violated")
+  })
+}
+
+test "a bad value is refused by name" with scenarios {
+  with_tool(() => {
+    for (option, value) in [
+      ("--supply", "0"),
+      ("--capacitance", "200"),
+      ("--data-capacitance", "0p"),
+      ("--clock", "0"),
+      ("--clock", "1.5"),
+      ("--clock", "251M"),
+      ("--bits", "102"),
+      ("--bits", "_"),
+      ("--setup", "0.5n"),
+      ("--setup", "250"),
+    ] {
+      result = run_command("{fast_bus} {option} {value} 1k")
+      expect result.exit_code == 2 and result.stdout == ""
+      expect result.stderr.starts_with("pullup: {option} must be ")
+    }
+
+    expect run_command("{fast_bus} 0").stderr.starts_with("pullup: RESISTANCE must be ")
+    expect run_command(fast_bus).exit_code == 2
   })
 }

@@ -1,19 +1,39 @@
 // The command line. Each quantity's range is checked here, as it's read.
 import cli
+import ./bus { Bus, Hertz, Setup, Volts, usual_setup }
 import ./rise { Farads, Ohms }
 import ./units
 
 // Compares pull-up resistances for a two-wire open-drain bus.
 pub data Options {
   resistances: Resistances,  // the pull-ups to compare, such as 1k 2.2k 4k7
-  supply: Supply,            // the supply voltage, such as 3.3
+  supply: Supply,  // the supply voltage, such as 3.3
   capacitance: Capacitance,  // the load on each line, such as 200p
+  clock: ClockRate,  // the clock rate, such as 400k
+  bits: Pattern,  // the bits to send, such as 1011_0010
+  setup: SetupTime?,  // the setup window, such as 250n (default: I²C's for the clock rate)
+  data_capacitance: Capacitance?,  // the load on the data line, if it differs from the clock's
 }
 
 pub Options is cli.Cli {
   resistances as "RESISTANCE"
   supply as "--supply VOLTS"
   capacitance as "--capacitance FARADS"
+  clock as "--clock HERTZ"
+  bits as "--bits PATTERN"
+  setup as "--setup SECONDS"
+  data_capacitance as "--data-capacitance FARADS"
+}
+
+pub fn Options.bus(self) -> Bus {
+  Bus {
+    supply: @supply.volts,
+    clock_load: @capacitance.farads,
+    data_load: (@data_capacitance else @capacitance).farads,
+    rate: @clock.hertz,
+    setup: @setup?.nanoseconds else usual_setup(@clock.hertz),
+    bits: @bits.values,
+  }
 }
 
 pub type Resistances = List<Resistance> where it.size > 0
@@ -44,7 +64,6 @@ pub Capacitance is FromText {
   }
 }
 
-pub type Volts = F64 where 1e-3 <= it <= 1e3
 pub data Supply { volts: Volts }
 
 pub Supply is Shown {
@@ -54,4 +73,50 @@ pub Supply is Shown {
 pub Supply is FromText {
   misfit = "must be from 1m to 1k volts, such as 3.3"
   fn read(text: Str) -> Supply? { Supply { volts: try Volts.of(try units.parse(text, :volt)) } }
+}
+
+pub data ClockRate { hertz: Hertz }
+
+pub ClockRate is Shown {
+  fn text(self) -> Text { "{@hertz} Hz" }
+}
+
+pub ClockRate is FromText {
+  misfit = "must be a whole number of hertz from 1 to 250M, such as 400k"
+
+  fn read(text: Str) -> ClockRate? {
+    ClockRate { hertz: try Hertz.of(try units.parse_whole(text, :hertz)) }
+  }
+}
+
+pub data SetupTime { nanoseconds: Setup }
+
+pub SetupTime is Shown {
+  fn text(self) -> Text { "{@nanoseconds} ns" }
+}
+
+pub SetupTime is FromText {
+  misfit = "must be a whole number of nanoseconds up to 1 s, such as 250n"
+
+  fn read(text: Str) -> SetupTime? {
+    SetupTime { nanoseconds: try Setup.of(try units.parse_whole(text, :second, scale: 9)) }
+  }
+}
+
+pub data Pattern { values: List<Bool> }
+
+pub Pattern is Shown {
+  fn text(self) -> Text {
+    @values.map(value => if value { "1" } else { "0" }).join("")
+  }
+}
+
+pub Pattern is FromText {
+  misfit = "must be zeros and ones, such as 1011_0010"
+
+  fn read(text: Str) -> Pattern? {
+    digits = text.bytes.filter(byte => byte is not '_' | ' ')
+    if digits.is_empty() or digits.any(digit => digit is not '0' | '1') { return none }
+    Pattern { values: digits.map(digit => digit == '1') }
+  }
 }

@@ -39,6 +39,12 @@ pub fn parse(text: Str, unit: Unit, scale: Int = 0) -> F64? {
   scaled(number, try exponent_of(rest, unit) + scale)
 }
 
+// Like `parse`, but returns none if there's a fraction.
+pub fn parse_whole(text: Str, unit: Unit, scale: Int = 0) -> Int? {
+  value = try parse(text, unit, scale)
+  if value == value.floor() { value.to_int() } else { none }
+}
+
 fn scaled(number: Str, exponent: Int) -> F64? { "{number}e{exponent}".to_float() }
 
 // Returns the power of ten that a suffix such as "kHz", "k" or "Hz" stands for.

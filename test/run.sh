@@ -2,7 +2,7 @@
 # Runs the built program, $PROGRAM, in an empty folder.
 set -e
 
-"$PROGRAM" --supply 3.3 --capacitance 200p 4k7 > out
+"$PROGRAM" --supply 3.3 --capacitance 200p --clock 400k --bits 1011 4k7 > out
 grep -q '796.5 ns' out
 
 "$PROGRAM" --help | grep -q usage
