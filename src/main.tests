@@ -1,9 +1,9 @@
 // These tests run the real main on a simulated machine.
-import server/scenarios { CommandResult, run_command }
+import server/scenarios { CommandResult, read_file, run_command }
 import ./bus { usual_setup }
 
 // A later use of an option overrides the one here.
-const fast_bus = "--supply 3.3 --capacitance 200p --clock 400k --bits 1011_0010"
+const fast_bus = "--supply 3.3 --capacitance 200p --clock 400k --bits 1011_0010 -o bus.svg"
 
 fn with_tool(scene: fn()) { scenarios.run(main, autostart: false, scene) }
 
@@ -64,5 +64,25 @@ test "a bad value is refused by name" with scenarios {
 
     expect run_command("{fast_bus} 0").stderr.starts_with("pullup: RESISTANCE must be ")
     expect run_command(fast_bus).exit_code == 2
+    expect read_file("bus.svg") is none
+  })
+}
+
+test "the picture has a panel for each resistance" with scenarios {
+  with_tool(() => {
+    expect run_command("{fast_bus} 1k 4k7").exit_code == 0
+    svg = read_file("bus.svg") else panic("there's no picture")
+    expect svg.starts_with("<svg ") and svg.ends_with("</svg>\n")
+    expect svg.count(`class="panel"`) == 2 and svg.count(`class="curve"`) == 4
+    expect svg.contains(">1 kΩ<") and svg.contains(">4.7 kΩ<")
+  })
+}
+
+test "a picture that can't be saved is an error" with scenarios {
+  with_tool(() => {
+    expect run_command("{fast_bus} -o missing/bus.svg 1k") == CommandResult {
+      exit_code: 1,
+      stderr: "pullup: can't save the picture: \"missing/bus.svg\": no such file or folder\n",
+    }
   })
 }

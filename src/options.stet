@@ -4,13 +4,14 @@ import ./bus { Bus, Hertz, Setup, Volts, usual_setup }
 import ./rise { Farads, Ohms }
 import ./units
 
-// Compares pull-up resistances for a two-wire open-drain bus.
+// Draws a two-wire open-drain bus with each pull-up, and prints its rise time and slew rate.
 pub data Options {
   resistances: Resistances,  // the pull-ups to compare, such as 1k 2.2k 4k7
   supply: Supply,  // the supply voltage, such as 3.3
   capacitance: Capacitance,  // the load on each line, such as 200p
   clock: ClockRate,  // the clock rate, such as 400k
   bits: Pattern,  // the bits to send, such as 1011_0010
+  out: cli.File,  // where to save the SVG
   setup: SetupTime?,  // the setup window, such as 250n (default: I²C's for the clock rate)
   data_capacitance: Capacitance?,  // the load on the data line, if it differs from the clock's
 }
@@ -21,6 +22,7 @@ pub Options is cli.Cli {
   capacitance as "--capacitance FARADS"
   clock as "--clock HERTZ"
   bits as "--bits PATTERN"
+  out as "-o --out FILE"
   setup as "--setup SECONDS"
   data_capacitance as "--data-capacitance FARADS"
 }

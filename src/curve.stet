@@ -1,0 +1,41 @@
+// Samples a line's voltage for drawing. Joining the samples with straight lines gives its curve.
+import ./rise { Rise }
+import ./spans { Span }
+
+// `time` is in whole nanoseconds, and `fraction` is the share of the supply voltage.
+pub data Sample { time: Int, fraction: F64 }
+
+// With these, the straight lines stay within 0.4% of supply of the true curve.
+const samples_per_time_constant = 6
+const time_constants_to_settle = 6
+
+// Follows one pulse from its release until it's back at 0 V. The samples on both sides of each
+// threshold are included, so the drawn curve crosses it where the true one does.
+pub fn sample_pulse(rise: Rise, pulse: Span) -> List<Sample> {
+  length = pulse.end - pulse.start
+  var offsets: List<Int> = [
+    rise.leaves_low - 1,
+    rise.leaves_low,
+    rise.reaches_high - 1,
+    rise.reaches_high,
+    length - 1,
+  ]
+
+  // The stride is rounded down, since a longer one would cut the curve's corner.
+  time_constant = rise.time_constant.to_int() else panic("RC is at most 1,000 s")
+  stride = max(1, time_constant / samples_per_time_constant)
+  for step in 0..=(time_constant + 1) * time_constants_to_settle / stride {
+    offsets.push(step * stride)
+  }
+
+  offsets.retain(offset => offset < length)
+  offsets.sort()
+  offsets.dedup()
+  var samples = offsets.map(offset => Sample {
+    time: pulse.start + offset,
+    fraction: rise.fraction_after(offset),
+  })
+
+  samples.push(Sample { time: pulse.end, fraction: 0.0 })
+  samples
+}

@@ -1,0 +1,19 @@
+// The picture's colors. Tints are mixed with the paper in linear light, which keeps their hue.
+import shading { Rgb, srgb }
+
+pub const paper = shading.white
+pub const ink = srgb(0x1f2933)
+pub const faint_ink = srgb(0x616e7c)
+pub const clock = srgb(0x1558b0)
+pub const data = srgb(0x0b6e69)
+
+// `strength` goes from 0 for bare paper to 1 for the color itself.
+pub fn tint(color: Rgb, strength: F32) -> Rgb { paper.mix(color, strength) }
+
+pub fn css(color: Rgb) -> Text {
+  red_first = color.opaque().to_packed().le_bytes()
+  "#{red_first[0].hex(2)}{red_first[1].hex(2)}{red_first[2].hex(2)}"
+}
+
+expect css(srgb(0x1558b0)) == "#1558b0"
+expect css(tint(ink, 0)) == "#ffffff"
