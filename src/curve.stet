@@ -39,3 +39,15 @@ pub fn sample_pulse(rise: Rise, pulse: Span) -> List<Sample> {
   samples.push(Sample { time: pulse.end, fraction: 0.0 })
   samples
 }
+
+// Returns the outline of the area under a pulse's curve while its level is undefined, which is
+// from when it leaves low until it's high or pulled down. A quick or a short pulse has none.
+pub fn undefined_area(rise: Rise, pulse: Span) -> List<Sample>? {
+  from = pulse.start + rise.leaves_low
+  to = min(pulse.start + rise.reaches_high, pulse.end)
+  if from >= to { return none }
+  var outline: List<Sample> = [Sample { time: from, fraction: 0.0 }]
+  outline.append(sample_pulse(rise, pulse).filter(sample => from <= sample.time <= to))
+  outline.push(Sample { time: to, fraction: 0.0 })
+  outline
+}

@@ -1,3 +1,6 @@
+import ./line { Line }
+import ./spans { Spans }
+
 type Picofarads = Int where 1 <= it <= 1000
 type Length = Int where 1 <= it <= 3000
 
@@ -29,4 +32,17 @@ test "the drawn curve is close to the true one, and at the same level, at every 
 test "so is a rise of only a few samples" {
   expect_true_curve(47.0, 179, 4)
   for load in 1..=400 { expect_true_curve(100.0, load, 300) }
+}
+
+test "the shading covers just the samples that are undefined" (load: Picofarads, length: Length) {
+  rise = Rise(each(3.0, 47.0, 1000.0), F64(load) * 1e-12)
+  pulse = Span { start: 50, end: 50 + length }
+  var released = Spans()
+  released.add(pulse)
+  line = Line(released, rise)
+  area = undefined_area(rise, pulse)
+  for time in 45..pulse.end + 5 {
+    is_shaded = area is some(outline) and outline[0].time <= time < outline[outline.size - 1].time
+    expect is_shaded == (line.steady_level(time, time) is none)
+  }
 }

@@ -86,3 +86,20 @@ test "a picture that can't be saved is an error" with scenarios {
     }
   })
 }
+
+// Returns what the picture's tooltips say, in order.
+fn tooltips() -> List<Text> {
+  svg = read_file("bus.svg") else panic("there's no picture")
+  svg.split_text("<title>").list()[1..].map(rest => rest.cut('<').0.text())
+}
+
+test "an edge is marked only if it crosses its threshold" with scenarios {
+  with_tool(() => {
+    expect run_command("{fast_bus} --bits 1 1k").exit_code == 0
+    expect tooltips() == ["high at 1491 ns", "low at 2500 ns", "high at 866 ns", "low at 3125 ns"]
+    expect run_command("{fast_bus} --bits 1 10k").exit_code == 0
+    expect tooltips() == ["low at 2500 ns", "high at 3033 ns", "low at 3125 ns"]
+    expect run_command("{fast_bus} --bits 1 1M").exit_code == 0
+    expect tooltips() == []
+  })
+}

@@ -6,6 +6,7 @@ pub const ink = srgb(0x1f2933)
 pub const faint_ink = srgb(0x616e7c)
 pub const clock = srgb(0x1558b0)
 pub const data = srgb(0x0b6e69)
+pub const undefined = srgb(0xf5a300)
 
 // `strength` goes from 0 for bare paper to 1 for the color itself.
 pub fn tint(color: Rgb, strength: F32) -> Rgb { paper.mix(color, strength) }

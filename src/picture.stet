@@ -10,7 +10,7 @@ import ./units
 
 const page_margin = 20
 const left_margin = 124
-const right_margin = 48
+const right_margin = 60
 const least_plot_width = 1000
 const least_bit_width = 92
 const header_height = 64
