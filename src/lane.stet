@@ -48,7 +48,8 @@ fn waveform(line: Line, color: Rgb, axis: Axis) -> Html {
     """
 }
 
-// A pale band between the thresholds, and a strong shade under each rise while it's in that band.
+// A pale band between the thresholds, and a stronger shade under each rise while it is in that
+// band. Both are translucent, so that a setup window shows through.
 fn undefined_shading(line: Line, axis: Axis) -> Html {
   var areas = List<Html>()
   for pulse in line.released.all {
@@ -60,7 +61,7 @@ fn undefined_shading(line: Line, axis: Axis) -> Html {
 
   """
     <rect y="{y(high_threshold)}" width="{axis.width}" height="{band_height}" fill="{css(palette.undefined)}" opacity="0.08"/>
-    <g class="undefined" fill="{css(tint(palette.undefined, 0.8))}">
+    <g class="undefined" fill="{css(palette.undefined)}" opacity="0.5">
     {areas}</g>
     """
 }

@@ -103,3 +103,15 @@ test "an edge is marked only if it crosses its threshold" with scenarios {
     expect tooltips() == []
   })
 }
+
+test "the picture marks the bits that the table counts" with scenarios {
+  with_tool(() => {
+    result = run_command("{fast_bus} --bits 11110 --data-capacitance 6n 1k 10k")
+    expect result.stdout.contains("2 violated, 1 misread") and result.stdout.contains("5 unclocked")
+    svg = read_file("bus.svg") else panic("there's no picture")
+    verdicts = svg.split_text(`class="bit `).list()[1..].map(rest => rest.cut('"').0.text())
+    expect verdicts[..5] == ["misread", "violated", "violated", "met", "met"]
+    expect verdicts[5..] == List.filled(5, "unclocked".text())
+    expect svg.count(`class="window"`) == 5
+  })
+}

@@ -5,20 +5,24 @@ import ./bus { Bus }
 import ./lane { pixels }
 import ./palette { css, tint }
 import ./report
-import ./timing { Trace }
+import ./rise { high_threshold }
+import ./timing { Bit, Trace, Verdict }
 import ./units
 
 const page_margin = 20
 const left_margin = 124
 const right_margin = 60
 const least_plot_width = 1000
-const least_bit_width = 92
-const header_height = 64
+const least_bit_width = 100
+const header_height = 88
 
 // These go down from the top of a panel.
 const clock_top = 44
 const data_top = clock_top + lane.height + 24
-const axis_top = data_top + lane.height + 12
+const lanes_bottom = data_top + lane.height
+const cell_top = lanes_bottom + 8
+const cell_height = 20
+const axis_top = cell_top + cell_height + 6
 const panel_height = axis_top + 40
 
 // A long pattern makes the picture wider, so that its bits stay readable.
@@ -59,13 +63,51 @@ fn header(bus: Bus) -> Html {
   """
     <text x="{page_margin}" y="30" font-size="18" font-weight="bold">Pull-up rise</text>
     <text x="{page_margin}" y="50" font-size="13" fill="{css(palette.faint_ink)}">{supply} supply · {loads} · {rate} clock · {bus.setup} ns setup window</text>
+    {legend()}
     """
 }
 
+fn legend() -> Html {
+  ink = css(palette.ink)
+  var keys: List<(Html, Text)> = [
+    (
+      "<rect width='12' height='12' fill='{css(palette.undefined)}' opacity='0.5'/>",
+      "undefined level",
+    ),
+    ("<circle cx='6' cy='6' r='3.25' fill='{ink}'/>", "high from here"),
+    ("<circle cx='6' cy='6' r='3.25' fill='none' stroke='{ink}'/>", "low from here"),
+  ]
+
+  for verdict in Verdict.all {
+    color = css(palette.of_verdict(verdict))
+    keys.push(("<rect width='12' height='12' fill='{color}' opacity='0.6'/>", meaning(verdict)))
+  }
+
+  var entries = List<Html>(), left = page_margin
+  for (symbol, words) in keys {
+    entries.push(
+      "<g transform='translate({left} 63)'>{symbol}<text x='17' y='10'>{words}</text></g>\n"
+    )
+    left += 40 + words.size * 6
+  }
+
+  Html.join(entries)
+}
+
+table meaning(verdict: Verdict) -> Str {
+  :met       => "setup window met"
+  :violated  => "setup window violated"
+  :misread   => "misread: steady, but wrong"
+  :unclocked => "unclocked: SCL never high"
+}
+
 fn panel(bus: Bus, trace: Trace, axis: Axis, top: Int) -> Html {
+  bits = List.filled_by(trace.bits.size, index => bit_column(bus, trace.bits[index], index, axis))
+
   """
     <g class="panel" transform="translate({left_margin} {top})">
     {heading(bus, trace, axis)}
+    {bits}
     <g class="clock" transform="translate(0 {clock_top})">
     {lane.draw("SCL", trace.clock, palette.clock, bus.supply, axis)}
     </g>
@@ -84,11 +126,46 @@ fn heading(bus: Bus, trace: Trace, axis: Axis) -> Html {
   data = "rise {report.rise_time(trace.data.rise)}, slew {report.slew_rate(trace.data.rise, bus)}"
   edges = if bus.clock_load == bus.data_load { clock } else { "SCL {clock} · SDA {data}" }
   left = page_margin - left_margin
+  color = css(palette.of_verdict(if trace.passes() { :met } else { :violated }))
 
   """
     <line x1="{left}" x2="{axis.width}" stroke="{css(tint(palette.faint_ink, 0.3))}"/>
     <text x="{left}" y="25" font-size="15" font-weight="bold">{units.show(trace.resistance, :ohm)}</text>
-    <text y="25" font-size="13"><tspan class="outcome" font-weight="bold">{report.outcome(trace)}</tspan> · {edges}</text>
+    <text y="25" font-size="13"><tspan class="outcome" font-weight="bold" fill="{color}">{report.outcome(trace)}</tspan> · {edges}</text>
+    """
+}
+
+// The bit's value goes in a cell below the lanes. A bad bit is named there too, so that color isn't
+// the only sign of it, and is tinted from top to bottom.
+fn bit_column(bus: Bus, bit: Bit, index: Size, axis: Axis) -> Html {
+  color = palette.of_verdict(bit.verdict)
+  left = axis.x(bus.bit_start(index)) + 1.0
+  width = axis.x(bus.bit_start(index + 1)) - 1.0 - left
+  is_bad = bit.verdict != :met
+  digit = if bit.value { "1" } else { "0" }
+  label = if is_bad { "{digit}: {bit.verdict.name}" } else { digit }
+  top = if is_bad { clock_top - 6 } else { cell_top }
+  window: Html = if bit.crossing is some(at) { setup_window(at, bus.setup, axis) } else { "" }
+
+  """
+    <g class="bit {bit.verdict.name}" fill="{css(color)}" stroke="{css(color)}" stroke-width="0">
+    <rect x="{pixels(left)}" y="{top}" width="{pixels(width)}" height="{cell_top + cell_height - top}" rx="3" fill="{css(tint(color, 0.16))}"/>
+    <text x="{pixels(left + width / 2.0)}" y="{cell_top + 14}" text-anchor="middle" font-weight="bold">{label}</text>
+    {window}</g>
+
+    """
+}
+
+// A line runs down from the clock's crossing, so a window that's too thin to see can still be
+// found.
+fn setup_window(crossing: Int, setup: Int, axis: Axis) -> Html {
+  left = axis.x(max(crossing - setup, 0))  // The picture starts at 0, though the window may not.
+  right = axis.x(crossing)
+  top = F64(clock_top) + F64(lane.height) * (1.0 - high_threshold)
+
+  """
+    <rect class="window" x="{pixels(left)}" y="{data_top - 10}" width="{pixels(right - left)}" height="{lane.height + 16}" opacity="0.6"/>
+    <line x1="{pixels(right)}" x2="{pixels(right)}" y1="{pixels(top)}" y2="{lanes_bottom + 6}" stroke-width="1" stroke-dasharray="2 2"/>
     """
 }
 
