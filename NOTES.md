@@ -32,3 +32,7 @@
 - Those times are rounded down to a nanosecond from the start of the pattern, so they don't drift.
 - A crossing is at the first whole nanosecond at which the line is past the threshold.
 - The setup window includes both of its ends, and may reach back into earlier bits.
+- The rise time and the slew rate come from the exact curve, and aren't rounded to the grid.
+- An edge that never gets past its threshold has no mark.
+- A pattern of more than ten bits makes the picture wider, by 100 pixels for each bit.
+- The table is printed only once the picture is saved.
