@@ -44,6 +44,12 @@ class Element:
         (child,) = self.all(tag, name)
         return child
 
+    def shapes(self):
+        """Returns all that's drawn, in the order that it's painted."""
+        if self.tag not in ("svg", "g"):
+            return [self]
+        return [shape for child in self.children for shape in child.shapes()]
+
     def number(self, key):
         return float(self.attributes.get(key, 0))
 
@@ -71,6 +77,14 @@ class Element:
             return Box(left, bottom - size, left + width, bottom)
         if self.tag == "line":
             return around([(self.x("x1"), self.y("y1")), (self.x("x2"), self.y("y2"))])
+        if self.tag == "circle":
+            x, y, radius = self.x("cx"), self.y("cy"), self.number("r")
+            return Box(x - radius, y - radius, x + radius, y + radius)
+        if self.tag in ("path", "polygon"):
+            return around(self.points())
+        if self.tag == "g":
+            boxes = [shape.box() for shape in self.shapes()]
+            return around([corner for box in boxes for corner in (box[:2], box[2:])])
         assert self.tag in ("rect", "svg"), self.tag
         return Box(self.x(), self.y(), self.x() + self.number("width"), self.y() + self.number("height"))
 
