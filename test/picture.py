@@ -1,24 +1,43 @@
 #!/usr/bin/env python3
-"""Measures the built program's SVG as a reader would, and compares it with a model of the bus."""
+"""Reads the built program's SVG and table as a person would, and compares both with a model."""
+import collections
 import itertools
 import math
 import os
+import re
 import subprocess
 
 import svg
 
 NANOSECONDS = {"ns": 1, "µs": 1e3, "ms": 1e6, "s": 1e9}
+PREFIXES = {"f": 1e-15, "p": 1e-12, "n": 1e-9, "µ": 1e-6, "m": 1e-3, "": 1, "k": 1e3, "M": 1e6, "G": 1e9}
 LANE_HEIGHT = 80
 
+# `setup` is in nanoseconds, and the loads are in picofarads.
+Bus = collections.namedtuple("Bus", "supply bits hertz setup clock_load data_load")
+Row = collections.namedtuple("Row", "resistance line rise slew high_after outcome", defaults=[""])
 
-def draw(*arguments):
-    command = [os.environ["PROGRAM"], "-o", "bus.svg", *map(str, arguments)]
-    subprocess.run(command, check=True, stdout=subprocess.DEVNULL)
-    return svg.read("bus.svg")
+
+def draw(bus, resistances):
+    """Returns the picture, and the rows of the table."""
+    command = [
+        os.environ["PROGRAM"], "-o", "bus.svg", "--supply", bus.supply, "--bits", bus.bits,
+        "--clock", bus.hertz, "--setup", f"{bus.setup}n", "--capacitance", f"{bus.clock_load}p",
+        "--data-capacitance", f"{bus.data_load}p", *resistances,
+    ]
+    table = subprocess.run(list(map(str, command)), check=True, stdout=subprocess.PIPE).stdout.decode()
+    lines = [re.split("  +", line.strip()) for line in table.splitlines()[1:]]
+    return svg.read("bus.svg"), [Row("", *cells) if cells[0] == "data" else Row(*cells) for cells in lines]
 
 
 def is_to_four_digits(shown, exact):
     return abs(shown - exact) <= 0.5001 * 10 ** (math.floor(math.log10(exact)) - 3)
+
+
+def says(text, exact, unit):
+    """Whether a text such as "4.7 kΩ" gives this value in this unit."""
+    number, prefix = re.fullmatch(f"([0-9.]+) (.?){unit}", text).groups()
+    return is_to_four_digits(float(number) * PREFIXES[prefix], exact)
 
 
 class TimeScale:
@@ -164,11 +183,12 @@ def check_window(column, start, crossing, times, clock_scale, data_scale):
     assert clock_scale.share(tie.top) == 0.7 and tie.bottom == window.bottom
 
 
-def check_panel(page, panel, supply, bits, hertz, setup, clock_constant, data_constant):
-    """Returns the verdicts that it saw."""
+def check_panel(page, panel, bus, ohms):
+    """Returns each bit's verdict, by the model."""
+    supply, bits, hertz, setup, clock_load, data_load = bus
     times = TimeScale(page, panel)
-    clock = voltages([0, 0, 1, 1] * len(bits) + [0, 0], hertz, clock_constant)
-    data = voltages([0] + [int(bit) for bit in bits for _ in range(4)] + [0], hertz, data_constant)
+    clock = voltages([0, 0, 1, 1] * len(bits) + [0, 0], hertz, ohms * clock_load / 1000)
+    data = voltages([0] + [int(bit) for bit in bits for _ in range(4)] + [0], hertz, ohms * data_load / 1000)
     clock_lane, data_lane, ticks = (panel.one(name=name) for name in ["clock", "data", "ticks"])
     scales = VoltageScale(clock_lane, supply, times), VoltageScale(data_lane, supply, times)
     check_lane(clock_lane, "SCL", clock, times, scales[0])
@@ -176,6 +196,7 @@ def check_panel(page, panel, supply, bits, hertz, setup, clock_constant, data_co
 
     columns = [child for child in panel.children if child.name.startswith("bit ")]
     assert len(columns) == len(bits)
+    verdicts = []
     for index, (bit, column) in enumerate(zip(bits, columns)):
         slot = range(index * 10**9 // hertz, (index + 1) * 10**9 // hertz)
         crossing = next((t for t in slot if clock[t] >= 0.7), None)
@@ -189,6 +210,7 @@ def check_panel(page, panel, supply, bits, hertz, setup, clock_constant, data_co
             level = "1" if min(window) >= 0.7 else "0" if max(window) <= 0.3 else None
             verdict = "violated" if level is None else "met" if level == bit else "misread"
         check_cell(column, bit, verdict, slot, times, *scales)
+        verdicts.append(verdict)
 
     for heading in panel.all("text"):
         check_stacked([heading, clock_lane, data_lane, ticks])
@@ -198,7 +220,7 @@ def check_panel(page, panel, supply, bits, hertz, setup, clock_constant, data_co
     # A tint is opaque, so it would hide whatever was painted before it.
     assert panel.children.index(columns[-1]) < min(map(panel.children.index, [clock_lane, data_lane]))
     assert all(column.children[0] is column.one("rect", name="") for column in columns)
-    return {column.name for column in columns}
+    return verdicts
 
 
 def check_stacked(parts):
@@ -224,25 +246,116 @@ def check_page(page, bit_count):
         assert times.right - times.left == 100 * max(bit_count, 10)
 
 
+def check_rows(rows, bus, ohms, verdicts):
+    """Compares one resistance's rows of the table with the model."""
+    bad = [f"{verdicts.count(v)} {v}" for v in ["violated", "misread", "unclocked"] if v in verdicts]
+    assert says(rows[0].resistance, ohms, "Ω") and rows[0].outcome == (", ".join(bad) or "setup met")
+    assert [row.line for row in rows] == (["both"] if bus.clock_load == bus.data_load else ["clock", "data"])
+    for row, load in zip(rows, [bus.clock_load, bus.data_load]):
+        time_constant = ohms * load / 1000
+        rise = time_constant * math.log(7 / 3)
+        assert says(row.rise, rise / 1e9, "s") and says(row.slew, 0.4 * bus.supply / (rise / 1e3), "V/µs")
+        assert row.high_after == f"{math.ceil(time_constant * math.log(10 / 3))} ns"
+
+
+def check_heading(panel, rows):
+    """A heading repeats the table's words and figures, each for the right line."""
+    edges = [f"rise {row.rise}, slew {row.slew}" for row in rows]
+    if len(rows) == 2:
+        edges = [f"SCL {edges[0]}", f"SDA {edges[1]}"]
+    name, summary = panel.all("text")
+    assert (name.text, summary.text) == (rows[0].resistance, " · ".join([rows[0].outcome, *edges]))
+    outcome = summary.one(name="outcome")
+    assert outcome.text == rows[0].outcome
+    assert svg.hue(outcome.style["fill"]) == ("green" if outcome.text == "setup met" else "red")
+
+
+def check_header(page, bus):
+    supply, loads, rate, setup = page.all("text")[1].text.split(" · ")
+    assert says(supply, bus.supply, "V supply") and says(rate, bus.hertz, "Hz clock")
+    assert setup == f"{bus.setup} ns setup window"
+    if bus.clock_load == bus.data_load:
+        assert says(loads, bus.clock_load * 1e-12, "F on each line")
+    else:
+        clock, data = loads.split(", ")
+        assert says(clock, bus.clock_load * 1e-12, "F on SCL")
+        assert says(data, bus.data_load * 1e-12, "F on SDA")
+
+
+def check_colors(page):
+    """Each mark can be seen, and looks like the legend's key for what it means."""
+    keys = {key.one("text").text: key.children[0].style["fill"] for key in page.all("g", name="")}
+    paper, amber = page.children[0].style["fill"], keys["undefined level"]
+    of_verdict = {
+        "bit met": keys["setup window met"],
+        "bit violated": keys["setup window violated"],
+        "bit misread": keys["misread: steady, but wrong"],
+        "bit unclocked": keys["unclocked: SCL never high"],
+    }
+    assert svg.hue(amber) == "amber"
+    assert list(map(svg.hue, of_verdict.values())) == ["green", "red", "purple", "blue"]
+    assert keys["high from here"] not in ("none", paper) and keys["low from here"] == "none"
+    for shape in page.shapes():
+        if shape.tag == "text":
+            assert svg.is_dark(shape.style["fill"]) and shape.opacity == 1
+        if shape.tag in ("line", "path"):
+            assert shape.style["stroke"] not in ("none", paper) and shape.opacity == 1
+            assert float(shape.style["stroke-width"]) >= 1
+
+    for panel in page.all(name="panel"):
+        for name, color in of_verdict.items():
+            for column in panel.all(name=name):
+                cell, *marks = column.children
+                assert svg.hue(cell.style["fill"]) == svg.hue(color) and not svg.is_dark(cell.style["fill"])
+                assert all(mark.style["fill"] == color and mark.opacity >= 0.5 for mark in marks)
+        for lane in [panel.one(name="clock"), panel.one(name="data")]:
+            curve, band, areas = lane.one(name="curve"), lane.one("rect"), lane.one(name="undefined")
+            ink = curve.style["stroke"]
+            assert curve.style["fill"] == "none" and svg.is_dark(ink)
+            # A setup window has to show through both of these.
+            assert band.style["fill"] == amber and 0.05 <= band.opacity <= 0.2
+            assert all(area.style["fill"] == amber and 0.3 <= area.opacity <= 0.7 for area in areas.children)
+            for group, look in [("rises", (ink, "none")), ("falls", (paper, ink))]:
+                for dot in lane.one(name=group).children:
+                    assert (dot.style["fill"], dot.style["stroke"]) == look
+                    assert dot.number("r") >= 2 and dot.opacity == 1
+
+
+def check_bus(bus, resistances):
+    """Returns the verdicts that it saw."""
+    page, table = draw(bus, resistances)
+    check_page(page, len(bus.bits))
+    check_header(page, bus)
+    check_colors(page)
+
+    panels, seen = page.all(name="panel"), set()
+    rows_each = 1 if bus.clock_load == bus.data_load else 2
+    assert len(panels) == len(resistances) and len(table) == rows_each * len(resistances)
+    for index, (ohms, panel) in enumerate(zip(resistances, panels)):
+        rows = table[index * rows_each : (index + 1) * rows_each]
+        verdicts = check_panel(page, panel, bus, ohms)
+        check_rows(rows, bus, ohms, verdicts)
+        check_heading(panel, rows)
+        seen.update(verdicts)
+    return seen
+
+
 seen = set()
-resistances = [10, 470, 2200, 4700, 22000]
 supplies = itertools.cycle([3.3, 5, 1.8, 0.001234, 1000])
-for bits, hertz, setup, data_picofarads in itertools.product(
+for bits, hertz, setup, data_load in itertools.product(
     ["0", "1011001"], [700_000, 3_400_000, 250_000_000], [0, 50, 2000], [30, 400]
 ):
-    supply = next(supplies)
-    page = draw(
-        "--supply", supply, "--bits", bits, "--clock", hertz, "--setup", f"{setup}n",
-        "--capacitance", "30p", "--data-capacitance", f"{data_picofarads}p", *resistances,
-    )
-    check_page(page, len(bits))
-    panels = page.all(name="panel")
-    assert len(panels) == len(resistances)
-    for ohms, panel in zip(resistances, panels):
-        constants = ohms * 0.03, ohms * data_picofarads / 1000
-        seen |= check_panel(page, panel, supply, bits, hertz, setup, *constants)
+    seen |= check_bus(Bus(next(supplies), bits, hertz, setup, 30, data_load), [10, 470, 2200, 4700, 22000])
 assert len(seen) == 4, seen
 
+# The data is the quicker line, and the resistances are out of order, with one given twice.
+check_bus(Bus(3.3, "110100111010", 3_400_000, 10, 400, 30), [4700, 100, 4700, 330])
+
+# The clock's pulses are 2 or 3 ns long, so only some of them get high.
+assert check_bus(Bus(3.3, "1011001", 230_000_000, 1, 10, 30), [100]) == {"met", "violated", "unclocked"}
+
 for hertz, count in itertools.product([1, 7, 999, 100_000, 33_333_333, 250_000_000], [1, 9, 11, 1000]):
-    page = draw("--supply", 3.3, "--bits", "1" * count, "--clock", hertz, "--capacitance", "200p", "1k")
+    bus = Bus(3.3, "1" * count, hertz, 100, 200, 200)
+    page, _ = draw(bus, [1000])
     check_page(page, count)
+    check_header(page, bus)

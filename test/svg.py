@@ -1,5 +1,6 @@
 """Reads an SVG as a viewer would: in page coordinates, and with the styles that are inherited."""
 import collections
+import colorsys
 import re
 import xml.etree.ElementTree as ElementTree
 
@@ -23,16 +24,17 @@ def read(path):
 
 
 class Element:
-    def __init__(self, node, origin=(0, 0), style=DEFAULT_STYLE):
+    def __init__(self, node, origin=(0, 0), style=DEFAULT_STYLE, opacity=1):
         assert set(node.attrib) <= KNOWN_ATTRIBUTES, node.attrib
         self.attributes = node.attrib
         self.tag = node.tag.removeprefix("{http://www.w3.org/2000/svg}")
         self.name = node.get("class", "")
         self.text = "".join(node.itertext())
         self.style = {key: node.get(key, inherited) for key, inherited in style.items()}
+        self.opacity = opacity * float(node.get("opacity", 1))
         shift = re.fullmatch(r"translate\((\S+) (\S+)\)", node.get("transform", "translate(0 0)"))
         self.origin = (origin[0] + float(shift[1]), origin[1] + float(shift[2]))
-        self.children = [Element(child, self.origin, self.style) for child in node]
+        self.children = [Element(child, self.origin, self.style, self.opacity) for child in node]
 
     def all(self, tag=None, name=None):
         """Returns the children that have this tag, or this class, or both."""
@@ -92,3 +94,18 @@ class Element:
 def around(points):
     xs, ys = zip(*points)
     return Box(min(xs), min(ys), max(xs), max(ys))
+
+
+def channels(color):
+    return [byte / 255 for byte in bytes.fromhex(color.removeprefix("#"))]
+
+
+def hue(color):
+    """Returns the word that a reader would use for a color such as #d11a2a."""
+    turn, _, saturation = colorsys.rgb_to_hls(*channels(color))
+    ends = {20: "red", 70: "amber", 165: "green", 260: "blue", 330: "purple", 360: "red"}
+    return next(word for end, word in ends.items() if turn * 360 < end) if saturation > 0 else "gray"
+
+
+def is_dark(color):
+    return sum(channels(color)) / 3 < 0.6
