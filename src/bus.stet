@@ -29,7 +29,27 @@ pub table usual_setup(rate: Hertz) -> Setup {
   else                => 10
 }
 
-fn Bus.after_quarters(self, quarters: Int) -> Int { quarters * fastest_clock / @rate }
+// When a quarter of a period starts, counting from the start of the pattern.
+pub spec fn Bus.quarter(self, count: Int) -> Int { count * 1_000_000_000 / (4 * @rate) }
+
+// The clock is free to rise in the second half of each bit, and at no other time.
+pub spec fn Bus.frees_clock(self, time: Int) -> Bool {
+  any index in 0..@bits.size { @quarter(4 * index + 2) <= time < @quarter(4 * index + 4) }
+}
+
+// The data is free to rise for a period from a quarter of the way into each 1, and at no other
+// time.
+pub spec fn Bus.frees_data(self, time: Int) -> Bool {
+  any index in 0..@bits.size {
+    @bits[index] and @quarter(4 * index + 1) <= time < @quarter(4 * index + 5)
+  }
+}
+
+fn Bus.after_quarters(self, quarters: Int) -> Int {
+  claim result == @quarter(quarters)
+
+  quarters * fastest_clock / @rate
+}
 
 // A bit starts as the clock falls. Then its data changes, and then the clock is released.
 pub fn Bus.bit_start(self, index: Size) -> Int { @after_quarters(4 * index) }
@@ -40,6 +60,8 @@ fn Bus.clock_release(self, index: Size) -> Int { @after_quarters(4 * index + 2) 
 pub fn Bus.duration(self) -> Int { @clock_release(@bits.size) }
 
 pub fn Bus.clock_pulses(self) -> Spans {
+  claim every time: Int { result.has(time) == @frees_clock(time) }
+
   var pulses = Spans()
   for index in 0..@bits.size {
     pulses.add(Span { start: @clock_release(index), end: @bit_start(index + 1) })
@@ -49,6 +71,8 @@ pub fn Bus.clock_pulses(self) -> Spans {
 }
 
 pub fn Bus.data_pulses(self) -> Spans {
+  claim every time: Int { result.has(time) == @frees_data(time) }
+
   var pulses = Spans()
   for index, bit in @bits {
     if bit {

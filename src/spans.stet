@@ -24,6 +24,18 @@ pub spec fn Spans.has_lasted(self, delay: Int, time: Int) -> Bool {
   any span in @all { span.start + delay <= time < span.end }
 }
 
+// That's the same as having been in the set at every sample since `delay` ago.
+pub proof fn lasting_is_unbroken(spans: Spans, delay: Int, time: Int) {
+  require delay >= 0
+
+  claim spans.has_lasted(delay, time) == every past in time - delay..=time { spans.has(past) }
+
+  // No two spans touch, so there's a gap just before the one that holds `time`.
+  if spans.all.first_where(span => span.start <= time < span.end) is some(span) {
+    prove not spans.has(span.start - 1)
+  }
+}
+
 // Adds a span after the others, and joins it to the last if they touch.
 pub fn Spans.add(edit self, span: Span) {
   require @all.last() is not some(last) or last.end <= span.start

@@ -49,10 +49,22 @@ fn judge(value: Bool, crossing: Int?, data: Line, setup: Setup) -> Verdict {
 }
 
 pub fn Trace.new(bus: Bus, resistance: Ohms) -> Trace {
+  // Each line is released when the pattern says, and charges its own load through this resistance.
+  claim result.resistance == resistance
+  claim every time: Int { result.clock.released.has(time) == bus.frees_clock(time) }
+  claim every time: Int { result.data.released.has(time) == bus.frees_data(time) }
+  claim identical(result.clock.rise, Rise(resistance, bus.clock_load))
+  claim identical(result.data.rise, Rise(resistance, bus.data_load))
+
   claim result.bits.size == bus.bits.size
   claim every index, bit in result.bits {
     bit.value == bus.bits[index]
-      and is_crossing(bit.crossing, result.clock, bus.bit_start(index), bus.bit_start(index + 1))
+      and is_crossing(
+        bit.crossing,
+        result.clock,
+        bus.quarter(4 * index),
+        bus.quarter(4 * index + 4),
+      )
   }
 
   claim every bit in result.bits {
