@@ -9,6 +9,11 @@ pub type Farads = F64 where 1e-15 <= it <= 1e-6
 pub const low_threshold = 0.3
 pub const high_threshold = 0.7
 
+// How long a rise takes to reach each, in time constants. The build works these out, so that a
+// proof needn't follow `ln`.
+const to_low_threshold = -(1.0 - low_threshold).ln()
+const to_high_threshold = -(1.0 - high_threshold).ln()
+
 // The rise of a line from 0 V. Its times are in nanoseconds since the line was released.
 pub type Rise {
   pub readonly time_constant: F64,
@@ -16,17 +21,26 @@ pub type Rise {
   pub readonly reaches_high: Int,  // the first sample at or above the high threshold
 } where 1 <= leaves_low <= reaches_high
 
+// A line passes 30% after RC × ln(10/7), and 70% after RC × ln(10/3). Each logarithm lies between
+// the two numbers that are given for it here.
+pub spec fn Rise.is_for(self, resistance: Ohms, capacitance: Farads) -> Bool {
+  rc = resistance * capacitance * 1e9
+  @time_constant == rc
+    and F64(@leaves_low - 1) <= rc * 0.35667494393874
+    and F64(@leaves_low) > rc * 0.35667494393873
+    and F64(@reaches_high - 1) < rc * 1.20397280432594
+    and F64(@reaches_high) >= rc * 1.20397280432593
+}
+
 pub fn Rise.new(resistance: Ohms, capacitance: Farads) -> Rise {
+  claim result.is_for(resistance, capacitance)
+
   time_constant = resistance * capacitance * 1e9
   Rise {
     time_constant,
-    leaves_low: whole(time_to_reach(low_threshold, time_constant).floor()) + 1,
-    reaches_high: whole(time_to_reach(high_threshold, time_constant).ceil()),
+    leaves_low: whole((time_constant * to_low_threshold).floor()) + 1,
+    reaches_high: whole((time_constant * to_high_threshold).ceil()),
   }
-}
-
-fn time_to_reach(fraction: F64, time_constant: F64) -> F64 {
-  -time_constant * (1.0 - fraction).ln()
 }
 
 fn whole(nanoseconds: F64) -> Int { nanoseconds.to_int() else panic("RC is at most 1,000 s") }
@@ -38,8 +52,7 @@ pub fn Rise.fraction_after(self, nanoseconds: Int) -> F64 {
 
 // Returns the time from one threshold to the other, which isn't rounded to the grid of samples.
 pub fn Rise.seconds(self) -> F64 {
-  start = time_to_reach(low_threshold, @time_constant)
-  (time_to_reach(high_threshold, @time_constant) - start) / 1e9
+  (@time_constant * to_high_threshold - @time_constant * to_low_threshold) / 1e9
 }
 
 // Returns the mean slope between the thresholds, in volts per second.

@@ -53,8 +53,8 @@ pub fn Trace.new(bus: Bus, resistance: Ohms) -> Trace {
   claim result.resistance == resistance
   claim every time: Int { result.clock.released.has(time) == bus.frees_clock(time) }
   claim every time: Int { result.data.released.has(time) == bus.frees_data(time) }
-  claim identical(result.clock.rise, Rise(resistance, bus.clock_load))
-  claim identical(result.data.rise, Rise(resistance, bus.data_load))
+  claim result.clock.rise.is_for(resistance, bus.clock_load)
+  claim result.data.rise.is_for(resistance, bus.data_load)
 
   claim result.bits.size == bus.bits.size
   claim every index, bit in result.bits {
