@@ -61,9 +61,12 @@ pub fn Bus.duration(self) -> Int { @clock_release(@bits.size) }
 
 pub fn Bus.clock_pulses(self) -> Spans {
   claim every time: Int { result.has(time) == @frees_clock(time) }
+  claim @quarter(4 * @bits.size) <= Int.max_value()  // So `every time: Int` covers the pattern.
 
   var pulses = Spans()
   for index in 0..@bits.size {
+    invariant @quarter(4 * index) <= Int.max_value()
+
     pulses.add(Span { start: @clock_release(index), end: @bit_start(index + 1) })
   }
 

@@ -1,7 +1,10 @@
 // Judges each bit of the pattern, for one pull-up resistance.
+part budget
+
 import ./bus { Bus, Setup }
 import ./line { Line }
 import ./rise { Ohms, Rise }
+import ./spans
 
 pub type Verdict =
   | met
@@ -56,6 +59,7 @@ pub fn Trace.new(bus: Bus, resistance: Ohms) -> Trace {
   claim result.clock.rise.is_for(resistance, bus.clock_load)
   claim result.data.rise.is_for(resistance, bus.data_load)
 
+  claim bus.quarter(4 * bus.bits.size) <= Int.max_value()
   claim result.bits.size == bus.bits.size
   claim every index, bit in result.bits {
     bit.value == bus.bits[index]
