@@ -71,7 +71,6 @@ proof fn budget_of_next(bus: Bus, trace: Trace, index: Int) {
     prove change <= at < end
     if index == 0 {
       prove every time in at - bus.setup - 1..change { not bus.frees_data(time) }
-      prove every time in change - 1..change { not bus.frees_data(time) }
       if bus.bits[index] {
         rises_in_time(trace.data, change, at, bus.setup)
       } else {
@@ -80,18 +79,16 @@ proof fn budget_of_next(bus: Bus, trace: Trace, index: Int) {
     } else if trace.bits[index - 1].crossing is some(before) {
       crossing_time(bus, trace.clock, index - 1, before)
       data_follows_bit(bus, index - 1)
-      prove bus.quarter(4 * index - 3) <= before < change
-      if bus.bits[index - 1] { stays_up(trace.data, before, change - 1, bus.setup) }
-      if bus.bits[index] and bus.bits[index - 1] {
-        stays_up(trace.data, before, at, bus.setup)
-      } else if bus.bits[index] {
-        prove not trace.data.released.has(change - 1)
-        rises_in_time(trace.data, change, at, bus.setup)
-      } else if bus.bits[index - 1] {
-        prove trace.data.is_high(change - 1)
-        falls_in_time(trace.data, change, at, bus.setup)
-      } else {
-        stays_down(trace.data, before, at, bus.setup)
+
+      // There's a lemma for each way that one bit can follow another.
+      match (bus.bits[index - 1], bus.bits[index]) {
+        (false, false) => stays_down(trace.data, before, at, bus.setup)
+        (false, true) => rises_in_time(trace.data, change, at, bus.setup)
+        (true, true) => stays_up(trace.data, before, at, bus.setup)
+        (true, false) => {
+          stays_up(trace.data, before, change - 1, bus.setup)
+          falls_in_time(trace.data, change, at, bus.setup)
+        }
       }
     }
   }
@@ -109,9 +106,6 @@ proof fn rises_in_time(data: Line, change: Int, at: Int, setup: Int) {
   } by {
     spans.lasting_is_unbroken(data.released, data.rise.reaches_high, time)
   }
-
-  if at - setup <= change <= at { prove not data.is_high(change) }
-  prove if change < at - setup < change + data.rise.reaches_high { not data.is_high(at - setup) }
 }
 
 proof fn falls_in_time(data: Line, change: Int, at: Int, setup: Int) {
@@ -119,9 +113,6 @@ proof fn falls_in_time(data: Line, change: Int, at: Int, setup: Int) {
   require every time in change..=at { not data.released.has(time) }
 
   claim stays_low(data, setup, at) == (change + setup <= at)
-
-  prove not data.is_low(change - 1)
-  prove every time in change..=at { data.is_low(time) } by { prove not data.released.has(time) }
 }
 
 proof fn stays_up(data: Line, before: Int, at: Int, setup: Int) {
@@ -130,12 +121,7 @@ proof fn stays_up(data: Line, before: Int, at: Int, setup: Int) {
 
   claim stays_high(data, setup, at)
 
-  prove data.is_high(before)
-
   spans.lasting_is_unbroken(data.released, data.rise.reaches_high, before)
-  prove every time in before..=at { data.is_high(time) } by {
-    spans.lasting_is_unbroken(data.released, data.rise.reaches_high, time)
-  }
 }
 
 proof fn stays_down(data: Line, before: Int, at: Int, setup: Int) {
@@ -143,8 +129,6 @@ proof fn stays_down(data: Line, before: Int, at: Int, setup: Int) {
   require every time in before..=at { not data.released.has(time) }
 
   claim stays_low(data, setup, at)
-
-  prove every time in before..=at { data.is_low(time) } by { prove not data.released.has(time) }
 }
 
 proof fn crossing_time(bus: Bus, clock: Line, index: Int, crossing: Int?) {
@@ -158,19 +142,12 @@ proof fn crossing_time(bus: Bus, clock: Line, index: Int, crossing: Int?) {
     none => clocked >= bus.quarter(4 * index + 4)
   }
 
-  quarters_are_in_order(bus)
   clock_follows_bit(bus, index)
-  spec release = bus.quarter(4 * index + 2)
-  prove bus.quarter(4 * index) < release < bus.quarter(4 * index + 4)
-  prove not clock.released.has(release - 1)
   prove every time in bus.quarter(4 * index)..bus.quarter(4 * index + 4) {
     clock.is_high(time) == (time >= clocked)
   } by {
     spans.lasting_is_unbroken(clock.released, clock.rise.reaches_high, time)
-    prove clock.released.has(time) == (time >= release)
   }
-
-  prove if clocked < bus.quarter(4 * index + 4) { clock.is_high(clocked) }
 }
 
 proof fn clock_follows_bit(bus: Bus, index: Int) {
@@ -179,8 +156,6 @@ proof fn clock_follows_bit(bus: Bus, index: Int) {
   claim every time in bus.quarter(4 * index)..bus.quarter(4 * index + 4) {
     bus.frees_clock(time) == (time >= bus.quarter(4 * index + 2))
   }
-
-  quarters_are_in_order(bus)
 }
 
 proof fn data_follows_bit(bus: Bus, index: Int) {
@@ -189,8 +164,6 @@ proof fn data_follows_bit(bus: Bus, index: Int) {
   claim every time in bus.quarter(4 * index + 1)..bus.quarter(4 * index + 5) {
     bus.frees_data(time) == bus.bits[index]
   }
-
-  quarters_are_in_order(bus)
 }
 
 proof fn quarters_are_in_order(bus: Bus) {
