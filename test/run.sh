@@ -7,3 +7,12 @@ grep -q '796.5 ns' out
 grep -q '</svg>' bus.svg
 
 "$PROGRAM" --help | grep -q usage
+
+# A table that can't be printed is an error, though the picture has been saved by then.
+if [ -e /dev/full ]; then
+  status=0
+  "$PROGRAM" --supply 3.3 --capacitance 200p --clock 400k --bits 1011 -o again.svg 4k7 > /dev/full 2> err || status=$?
+  test "$status" = 1
+  grep -q "can't print the table" err
+  cmp bus.svg again.svg
+fi
