@@ -16,12 +16,18 @@ spec fn are_apart(ticks: [Tick]) -> Bool {
   }
 }
 
+// Without this, labels could be kept apart by leaving them all out, or by giving them no room.
+spec fn have_room(ticks: [Tick]) -> Bool {
+  ticks.size > 0 and every tick in ticks { tick.width >= tick.label.char_count() * 7 }
+}
+
 pub type Axis {
   pub readonly duration: Int,
   pub readonly width: Int,
   pub readonly ticks: List<Tick>,
 }
   claim are_apart(@ticks)
+  claim have_room(@ticks)
 
 // Uses the smallest step of 1, 2 or 5 times a power of ten whose labels fit. A step that's longer
 // than the axis always does, since it has only the tick at 0.
@@ -48,6 +54,7 @@ fn scale(time: Int, duration: Int, width: Int) -> F64 { F64(time) * F64(width) /
 // Returns none if two labels would be too close.
 fn ticks_every(step: Int, duration: Int, width: Int) -> List<Tick>? {
   claim if result is some(ticks) { are_apart(ticks) }
+  claim if result is some(ticks) and duration > 0 and step > 0 { have_room(ticks) }
 
   var ticks = List<Tick>()
   for count in 0..=duration / step {
