@@ -68,6 +68,25 @@ test "a bad value is refused by name" with scenarios {
   })
 }
 
+test "each end of a range is accepted, and a value just past it is refused" with scenarios {
+  with_tool(() => {
+    for (option, end, past) in [
+      ("", "1", "0.999"),
+      ("", "1G", "1.001G"),
+      ("--supply", "1m", "0.999m"),
+      ("--supply", "1k", "1.001k"),
+      ("--capacitance", "1f", "0.999f"),
+      ("--capacitance", "1u", "1.001u"),
+      ("--clock", "1", "0"),
+      ("--clock", "250M", "250000001"),
+      ("--setup", "1s", "1000000001n"),
+    ] {
+      expect run_command("{fast_bus} 1k {option} {end}").exit_code == 0
+      expect run_command("{fast_bus} 1k {option} {past}").exit_code == 2
+    }
+  })
+}
+
 test "the picture has a panel for each resistance" with scenarios {
   with_tool(() => {
     expect run_command("{fast_bus} 1k 4k7").exit_code == 0
