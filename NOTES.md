@@ -34,5 +34,7 @@
 - The setup window includes both of its ends, and may reach back into earlier bits.
 - The rise time and the slew rate come from the exact curve, and aren't rounded to the grid.
 - An edge that never gets past its threshold has no mark.
+- A panel's heading repeats the table's outcome, rise time and slew rate. The outcome is green for a
+  pass, and red otherwise.
 - A pattern of more than ten bits makes the picture wider, by 100 pixels for each bit.
 - The table is printed only once the picture is saved.

@@ -56,24 +56,40 @@ at 400 kHz. Lines are taken to fall at once, so it can't tell you that a pull-up
 its driver. NOTES.md has the rest of the model.
 
 ## What's proved, and what's tested
-These are proved, given when each line is released and how many nanoseconds it takes to pass each
-threshold:
+These are proved for every bus and resistance, in any run that doesn't panic:
+- The clock is released for just the second half of each bit. The data is released for just a period
+  from a quarter of the way into each 1.
+- Each line charges its own load through the given resistance. It stops being low at the first whole
+  nanosecond past RC × ln(10/7), and is high from the first that reaches RC × ln(10/3), until it's
+  pulled down. Those two logarithms are written in the claim, to 14 places.
 - A bit's crossing is the first nanosecond of that bit at which the clock is high. It's unclocked
   exactly when there's none.
 - A bit is violated exactly when it has a crossing, and its data is neither high at every nanosecond
   of the window nor low at every one.
 - A bit is met exactly when it has a crossing, and its data is at the level that was sent for the
   whole window. A resistance passes exactly when all its bits are met.
+- That agrees with a timing budget (src/budget.stet). A resistance passes exactly when each clock
+  pulse gets high before it ends, and each change of the data is over at least a setup time before
+  its bit's clock gets high.
+- The picture and the table are made from the same results, one for each resistance in the order
+  given. The table is printed only once the picture is saved.
+- The time axis has at least one label, gives each one 7 pixels a character, and keeps them apart. It
+  keeps them apart by checking each spacing that it tries.
 
-It's also proved that the time axis lays out its labels without overlap. It does so by checking each
-spacing that it tries. Sample times are whole nanoseconds by their type.
+Sample times are whole nanoseconds by their type.
 
-These are only tested:
-- The release times and the threshold times, against a model that charges each line a nanosecond at a
-  time.
-- Reading the options, and the numbers and words in the table.
-- That the SVG puts its curves, shading, marks, windows and time labels where they belong. A script
-  measures the file against a second model. The voltage labels have fixed places, checked by eye.
+The proofs start once the options have been turned into a bus, and stop before anything is drawn or
+put into words. So these are only tested:
+- Reading the options, and their defaults.
+- That the curve 1 − e^(−t/RC) crosses 30% and 70% at those times, and that what's drawn stays close
+  to it.
+- The numbers and words in the table, and that each panel's heading repeats them. test/picture.py
+  compares them with a model of its own.
+- That the SVG puts its panels, lanes, curves, shading, marks, cells and windows where they belong,
+  in the legend's colors, and that its time and voltage labels are right and apart. The same script
+  measures the file in page coordinates. It follows the curves only for clocks of 700 kHz and up.
+- That no text overlaps or is cut off in a real font. test/labels.py has Chromium lay out a few
+  crowded pictures, and is skipped if there's no Chromium. Both scripts need python3.
 
 The range of each input is checked as it's read. Arithmetic and indexes that aren't proved safe are
 checked at run time.
