@@ -78,7 +78,7 @@ proof fn budget_of_next(bus: Bus, trace: Trace, index: Int) {
       }
     } else if trace.bits[index - 1].crossing is some(before) {
       crossing_time(bus, trace.clock, index - 1, before)
-      data_follows_bit(bus, index - 1)
+      data_follows_bit(bus, index - 1)  // So the data holds from `before` until `change`.
 
       // There's a lemma for each way that one bit can follow another.
       match (bus.bits[index - 1], bus.bits[index]) {
