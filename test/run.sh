@@ -16,3 +16,6 @@ if [ -e /dev/full ]; then
   grep -q "can't print the table" err
   cmp bus.svg again.svg
 fi
+
+# A picture that goes down a pipe is the same as one that's saved.
+"$PROGRAM" --supply 3.3 --capacitance 200p --clock 400k --bits 1011 -o /dev/stdout 4k7 2> err | cmp - bus.svg
