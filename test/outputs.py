@@ -1,0 +1,52 @@
+#!/usr/bin/env python3
+"""Wherever they're sent, the picture arrives whole and alone, and so does the table."""
+import itertools
+import os
+import pathlib
+import subprocess
+
+BUS = [os.environ["PROGRAM"], *"--supply 3.3 --capacitance 200p --clock 400k --bits 1011 1k 4k7".split()]
+
+table = subprocess.run([*BUS, "-o", "bus.svg"], check=True, capture_output=True).stdout
+picture = pathlib.Path("bus.svg").read_bytes()
+assert table.startswith(b"Pull-up") and picture.endswith(b"</svg>\n")
+
+
+def run(out, mode):
+    """Returns what standard output and standard error got. With a mode, the first goes to a file."""
+    if mode is None:
+        done = subprocess.run([*BUS, "-o", out], check=True, capture_output=True)
+        return done.stdout, done.stderr
+    pathlib.Path("printed").write_bytes(b"")
+    with open("printed", mode) as file:
+        done = subprocess.run([*BUS, "-o", out], check=True, stdout=file, stderr=subprocess.PIPE)
+    return pathlib.Path("printed").read_bytes(), done.stderr
+
+
+os.symlink("/dev/stdout", "to-stdout")
+os.symlink("printed", "to-printed")
+MODES = [None, "wb", "ab"]
+
+# However standard output is named, it gets just the picture.
+for out, mode in [
+    *itertools.product(["/dev/stdout", "/dev/fd/1", "to-stdout"], MODES),
+    *itertools.product(["printed", "./printed", "to-printed"], MODES[1:]),
+]:
+    assert run(out, mode) == (picture, table), (out, mode)
+
+# Otherwise it gets just the table.
+for mode in MODES:
+    assert run("/dev/stderr", mode) == (table, picture)
+    assert run("/dev/null", mode) == (table, b"")
+    for out in ["bus.svg", f"new-{mode}.svg"]:
+        assert run(out, mode) == (table, b"") and pathlib.Path(out).read_bytes() == picture
+
+# Throwing both away is quiet.
+done = subprocess.run([*BUS, "-o", "/dev/null"], check=True, stdout=subprocess.DEVNULL, stderr=subprocess.PIPE)
+assert done.stderr == b""
+
+# A table that's lost is an error on standard error too.
+if os.path.exists("/dev/full"):
+    with open("/dev/full", "wb") as full:
+        done = subprocess.run([*BUS, "-o", "/dev/stdout"], stdout=subprocess.PIPE, stderr=full)
+    assert (done.returncode, done.stdout) == (1, picture)
