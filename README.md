@@ -34,6 +34,9 @@ A value may have a prefix and a unit, as in `4700`, `4.7k`, `4k7` or `200pF`.
 | `--data-capacitance` | Optional. A different load for the data line |
 | `--setup` | Optional. The setup window, in whole nanoseconds up to 1 s, as in `250n`. The default is I²C's: 250 ns up to 100 kHz, 100 ns up to 400 kHz, 50 ns up to 1 MHz, and 10 ns above that |
 
+If the picture goes to standard output's own pipe or file, as with `-o /dev/stdout`, the table goes
+to standard error instead.
+
 It exits with 0 even if bits are bad, with 1 if it can't write, and with 2 for a wrong argument.
 
 ## Reading the results

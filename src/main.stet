@@ -1,6 +1,7 @@
 // pullup: shows whether a two-wire bus rises fast enough with each of several pull-ups.
 import cli
 import io
+import unix { Stderr }
 import ./bus { Bus }
 import ./options { Options }
 import ./picture
@@ -27,19 +28,42 @@ fn main() -> u8 {
   claim cli.read.calls.size <= 1
 
   // The table is printed only once the picture is saved, and success means that both were written.
+  claim before print_table(_, _) { io.save_or_print returned _ }
   claim before io.write_stdout(_) { io.save_or_print returned _ }
-  claim if result == 0 { io.write_stdout returned _ }
+  claim if result == 0 { print_table returned _ }
 
   given = cli.read<Options>("pullup") catch e { return cli.report(e) }
   bus = given.bus()
   traces = given.resistances.map(resistance => Trace(bus, resistance.ohms))
-  io.save_or_print(given.out.path(), add => picture.write(bus, traces, add)) catch e {
+  free_stream = save_picture(given.out.path(), bus, traces) catch e {
     return io.report(1, "pullup: can't save the picture: {e}")
   }
 
-  io.write_stdout(report.rise_table(bus, traces)) catch e {
+  print_table(report.rise_table(bus, traces), free_stream) catch e {
     return io.report(1, "pullup: can't print the table: {e}")
   }
 
   0
+}
+
+type Stream = stdout | stderr
+
+// Returns the stream that's left for the table. If `out` is the file or pipe that standard output
+// goes to, a table there would spoil the picture. A terminal or /dev/null keeps nothing to spoil.
+fn save_picture(out: Path, bus: Bus, traces: [Trace]) -> Stream {
+  // This is asked first, since a save replaces the file.
+  takes_stdout = io.stat(out)?.kind != :char_device and io.is_same_file(out, "/dev/stdout")
+  io.save_or_print(out, add => picture.write(bus, traces, add))
+  if takes_stdout { :stderr } else { :stdout }
+}
+
+fn print_table(text: Str, stream: Stream) {
+  claim if succeeds { io.write_stdout returned _ or Stderr.write returned :done }
+
+  match stream {
+    :stdout => io.write_stdout(text)
+    :stderr => if Stderr.write(text) is :failed(reason) {
+      fail io.Error { path: "standard error", reason }
+    }
+  }
 }
