@@ -30,7 +30,9 @@
 - Each bit starts with the clock falling. The data changes a quarter of a period later, and the clock
   is released at half a period.
 - Those times are rounded down to a nanosecond from the start of the pattern, so they don't drift.
-- A crossing is at the first whole nanosecond at which the line is past the threshold.
+- A crossing is at the first whole nanosecond at which the line is past the threshold. It's worked
+  out in floats, to about 15 digits. So if the true time is that close to a whole nanosecond, which is
+  at most 0.001 ns for the largest RC, it may be put on either side.
 - The setup window includes both of its ends, and may reach back into earlier bits.
 - The rise time and the slew rate come from the exact curve, and aren't rounded to the grid.
 - An edge that never gets past its threshold has no mark.
