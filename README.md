@@ -75,7 +75,8 @@ These are proved for every bus and resistance, in any run that doesn't panic:
   pulse gets high before it ends, and each change of the data is over at least a setup time before
   its bit's clock gets high.
 - The picture and the table are made from the same results, one for each resistance in the order
-  given. The table is printed only once the picture is saved.
+  given. The table is printed whole, and only once the picture is saved. A run that ends with 0 has
+  done both, unless it only printed the help.
 - The time axis has at least one label, gives each one 7 pixels a character, and keeps them apart. It
   keeps them apart by checking each spacing that it tries.
 
@@ -84,6 +85,7 @@ Sample times are whole nanoseconds by their type.
 The proofs start once the options have been turned into a bus, and stop before anything is drawn or
 put into words. So these are only tested:
 - Reading the options, and their defaults.
+- Which stream the table goes to, and that it never ends up in the picture.
 - That the curve 1 − e^(−t/RC) crosses 30% and 70% at those times, and that what's drawn stays close
   to it.
 - The numbers and words in the table, and that each panel's heading repeats them. test/picture.py

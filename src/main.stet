@@ -29,8 +29,15 @@ fn main() -> u8 {
 
   // The table is printed only once the picture is saved, and success means that both were written.
   claim before print_table(_, _) { io.save_or_print returned _ }
-  claim before io.write_stdout(_) { io.save_or_print returned _ }
-  claim if result == 0 { print_table returned _ }
+  claim before print_table(text, _) {
+    any report.rise_table(_, _) returned rows { text == rows }
+  }
+
+  claim if result == 0 { picture.write returned _ and print_table returned _ }
+
+  // There's no other way to print, apart from the help and the reports of errors.
+  claim never uses Stdout except [io.save_or_print, print_table, cli.read, cli.report]
+  claim never uses Stderr except [print_table, cli.report, io.report]
 
   given = cli.read<Options>("pullup") catch e { return cli.report(e) }
   bus = given.bus()
@@ -58,7 +65,12 @@ fn save_picture(out: Path, bus: Bus, traces: [Trace]) -> Stream {
 }
 
 fn print_table(text: Str, stream: Stream) {
-  claim if succeeds { io.write_stdout returned _ or Stderr.write returned :done }
+  claim if succeeds {
+    match stream {
+      :stdout => io.write_stdout(text.bytes) returned _
+      :stderr => Stderr.write(text.bytes) returned :done
+    }
+  }
 
   match stream {
     :stdout => io.write_stdout(text)
