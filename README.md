@@ -77,8 +77,8 @@ These are proved for every bus and resistance, in any run that doesn't panic:
 - The picture and the table are made from the same results, one for each resistance in the order
   given. The table is printed whole, and only once the picture is saved. A run that ends with 0 has
   done both, unless it only printed the help.
-- The time axis has at least one label, gives each one 7 pixels a character, and keeps them apart. It
-  keeps them apart by checking each spacing that it tries.
+- The time axis has at least one label, gives each one 7 pixels a character, and keeps them 16 pixels
+  apart. It keeps them apart by checking each spacing that it tries.
 
 Sample times are whole nanoseconds by their type.
 

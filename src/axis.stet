@@ -10,9 +10,10 @@ const least_spacing = 56
 // The label takes up `left..left + width`.
 pub data Tick { time: Int, label: Text, left: Int, width: Int }
 
+// The gap is written out again here, so that a slip in `label_gap` can't change the claim too.
 spec fn are_apart(ticks: [Tick]) -> Bool {
   every j in 0..ticks.size {
-    every i in 0..j { ticks[i].left + ticks[i].width + label_gap <= ticks[j].left }
+    every i in 0..j { ticks[i].left + ticks[i].width + 16 <= ticks[j].left }
   }
 }
 
