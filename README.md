@@ -92,7 +92,8 @@ put into words. So these are only tested:
   compares them with a model of its own.
 - That the SVG puts its panels, lanes, curves, shading, marks, cells and windows where they belong,
   in the legend's colors, and that its time and voltage labels are right and apart. The same script
-  measures the file in page coordinates. It follows the curves only for clocks of 700 kHz and up.
+  measures the file in page coordinates: to the nanosecond for fast clocks, and to about 0.01 pixel
+  for those from 1 Hz to 400 kHz.
 - That no text overlaps or is cut off in a real font. test/labels.py has Chromium lay out a few
   crowded pictures, and is skipped if there's no Chromium. Both scripts need python3.
 

@@ -1,5 +1,6 @@
 #!/usr/bin/env python3
 """Reads the built program's SVG and table as a person would, and compares both with a model."""
+import bisect
 import collections
 import itertools
 import math
@@ -57,12 +58,16 @@ class TimeScale:
         for box, next_box in zip(boxes, boxes[1:]):
             assert box.right < next_box.left
         for time, mark, box in zip(times, marks, boxes):
-            assert mark.left == mark.right and abs(mark.left - self.x(time)) <= 0.011
+            assert mark.left == mark.right and self.is_at(mark.left, time)
             assert mark.top == axis.top == axis.bottom and mark.bottom <= box.top <= mark.bottom + 10
             assert abs((box.left + box.right) / 2 - mark.left) <= 1.01
 
     def x(self, time):
         return self.left + time * self.pixels_per_ns
+
+    def is_at(self, x, time):
+        """Both the file's x and the ticks that give the scale are rounded to 0.01 pixel."""
+        return abs(x - self.x(time)) <= 0.011
 
     def time(self, x):
         time = (x - self.left) / self.pixels_per_ns
@@ -223,6 +228,93 @@ def check_panel(page, panel, bus, ohms):
     return verdicts
 
 
+class SlowLine:
+    """A line as a list of pulses, for clocks that are too slow to follow a nanosecond at a time."""
+
+    def __init__(self, is_free_by_quarter, hertz, time_constant):
+        padded = [0, *is_free_by_quarter, 0]
+        edges = [q * 10**9 // (4 * hertz) for q, (a, b) in enumerate(zip(padded, padded[1:])) if a != b]
+        self.pulses, self.time_constant = list(zip(edges[::2], edges[1::2])), time_constant
+        self.above_low = self.spans_where(lambda share: share > 0.3)
+        self.high = self.spans_where(lambda share: share >= 0.7)
+
+    def share(self, time):
+        released = next((start for start, end in self.pulses if start <= time < end), time)
+        return 1 - math.exp((released - time) / self.time_constant)
+
+    def spans_where(self, is_past):
+        """Searches the curve itself, and so needs none of the program's logarithms."""
+        spans = [range(start, end) for start, end in self.pulses]
+        spans = [span[bisect.bisect(span, False, key=lambda t: is_past(self.share(t))) :] for span in spans]
+        return [span for span in spans if span]
+
+    def level(self, first, last):
+        if any(first in span and last in span for span in self.high):
+            return "1"
+        return None if any(first < span.stop and span.start <= last for span in self.above_low) else "0"
+
+
+def check_slow_lane(lane, line, times, scale):
+    corners = lane.one(name="curve").points()
+    assert (corners[0][0], corners[-1][0]) == (times.left, times.right)
+    slack = 0.011 / times.pixels_per_ns + 1
+    for (left, first), (right, last) in zip(corners, corners[1:]):
+        assert left <= right
+        steps = math.ceil(right - left) + 1
+        for part in (step / steps for step in range(steps + 1)):
+            time = (left + (right - left) * part - times.left) / times.pixels_per_ns
+            peaks = [end - 1 for _, end in line.pulses if abs(end - time) <= slack]
+            nearby = [line.share(t) for t in [time - slack, time + slack, *peaks]]
+            assert min(nearby) - 0.0041 < scale.share(first + (last - first) * part) < max(nearby) + 0.0041
+
+    for group, event, threshold, expected in [
+        ("rises", "high", 0.7, [span.start for span in line.high]),
+        ("falls", "low", 0.3, [span.stop for span in line.above_low]),
+    ]:
+        for dot, time in zip(lane.one(name=group).children, expected, strict=True):
+            assert times.is_at(dot.x("cx"), time) and scale.share(dot.y("cy")) == threshold
+            assert dot.text == f"{event} at {time} ns"
+
+    gets_high = {span.stop: span.start for span in line.high}
+    undefined = [range(span.start, gets_high.get(span.stop, span.stop)) for span in line.above_low]
+    for area, span in zip(lane.one(name="undefined").children, filter(None, undefined), strict=True):
+        (left, first), *outline, (right, last) = area.points()
+        assert times.is_at(left, span.start) and times.is_at(right, span.stop)
+        assert first == last == scale.bottom and (outline[0][0], outline[-1][0]) == (left, right)
+        assert {corner for corner in corners if left < corner[0] < right} <= set(outline) <= set(corners)
+
+
+def check_slow_panel(page, panel, bus, ohms):
+    """Like check_panel, where an x is too coarse to tell one nanosecond from the next."""
+    supply, bits, hertz, setup, clock_load, data_load = bus
+    times = TimeScale(page, panel)
+    clock = SlowLine([0, 0, 1, 1] * len(bits), hertz, ohms * clock_load / 1000)
+    data = SlowLine([0] + [int(bit) for bit in bits for _ in range(4)], hertz, ohms * data_load / 1000)
+    lanes = panel.one(name="clock"), panel.one(name="data")
+    scales = [VoltageScale(lane, supply, times) for lane in lanes]
+    for lane, line, scale in zip(lanes, [clock, data], scales):
+        check_slow_lane(lane, line, times, scale)
+
+    columns = [child for child in panel.children if child.name.startswith("bit ")]
+    verdicts = []
+    for index, (bit, column) in enumerate(zip(bits, columns, strict=True)):
+        slot = range(index * 10**9 // hertz, (index + 1) * 10**9 // hertz)
+        crossing = next((span.start for span in clock.high if span.start in slot), None)
+        if crossing is None:
+            assert column.all(name="window") == column.all("line") == []
+            verdict = "unclocked"
+        else:
+            window = column.one(name="window").box()
+            assert times.is_at(window.left, max(crossing - setup, 0))
+            assert abs(window.right - times.x(crossing)) <= 0.016  # Its width is rounded as well.
+            assert times.is_at(column.one("line").box().left, crossing)
+            level = data.level(crossing - setup, crossing)
+            verdict = "violated" if level is None else "met" if level == bit else "misread"
+        check_cell(column, bit, verdict, slot, times, *scales)
+        verdicts.append(verdict)
+    return verdicts
+
+
 def check_stacked(parts):
     boxes = [part.box() for part in parts]
     for above, below in zip(boxes, boxes[1:]):
@@ -321,7 +413,7 @@ def check_colors(page):
                     assert dot.number("r") >= 2 and dot.opacity == 1
 
 
-def check_bus(bus, resistances):
+def check_bus(bus, resistances, check_panel=check_panel):
     """Returns the verdicts that it saw."""
     page, table = draw(bus, resistances)
     check_page(page, len(bus.bits))
@@ -353,6 +445,13 @@ check_bus(Bus(3.3, "110100111010", 3_400_000, 10, 400, 30), [4700, 100, 4700, 33
 
 # The clock's pulses are 2 or 3 ns long, so only some of them get high.
 assert check_bus(Bus(3.3, "1011001", 230_000_000, 1, 10, 30), [100]) == {"met", "violated", "unclocked"}
+
+# I²C's usual rates, and slower ones. The resistances go from a sheer edge to one that never gets high.
+for hertz, setup in [(400_000, 100), (100_000, 250), (9_999, 30_000), (7, 250), (1, 10**9)]:
+    resistances = [round(share * 10**9 / hertz) for share in [0.001, 0.03, 0.1, 0.2, 0.9]]
+    buses = [Bus(3.3, "10111001", hertz, setup, 500, data_load) for data_load in [70, 500, 15_000]]
+    seen = set().union(*(check_bus(bus, resistances, check_slow_panel) for bus in buses))
+    assert seen >= {"met", "violated", "unclocked"} and ("misread" in seen or hertz == 1), (hertz, seen)
 
 for hertz, count in itertools.product([1, 7, 999, 100_000, 33_333_333, 250_000_000], [1, 9, 11, 1000]):
     bus = Bus(3.3, "1" * count, hertz, 100, 200, 200)
