@@ -38,6 +38,11 @@ test "the setup window follows the clock rate, unless it's given" with scenarios
   rates = [1, 100_000, 100_001, 400_000, 400_001, 1_000_000, 1_000_001]
   expect rates.map(rate => Int(usual_setup(rate))) == [250, 250, 100, 100, 50, 50, 10]
   with_tool(() => {
+    for (rate, setup) in [("100k", 250), ("400k", 100), ("1M", 50), ("3.4M", 10)] {
+      expect run_command("{fast_bus} --clock {rate} 1k").exit_code == 0
+      expect read_file("bus.svg") is some(svg) and svg.contains(" {setup} ns setup window<")
+    }
+
     expect run_command("{fast_bus} --setup 625n 1k").stdout.contains("setup met")
     expect run_command("{fast_bus} --setup 0.626us 1k").stdout.contains("3 violated")
   })
