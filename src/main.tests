@@ -1,5 +1,5 @@
 // These tests run the real main on a simulated machine.
-import server/scenarios { CommandResult, read_file, run_command }
+import server/scenarios { CommandResult, check_all_or_nothing, read_file, run_command, write_file }
 import ./bus { usual_setup }
 
 // A later use of an option overrides the one here.
@@ -108,6 +108,13 @@ test "a picture that can't be saved is an error" with scenarios {
       exit_code: 1,
       stderr: "pullup: can't save the picture: \"missing/bus.svg\": no such file or folder\n",
     }
+  })
+}
+
+test "a kill, a power cut or a failing disk leaves the old picture or the new one" with scenarios {
+  with_tool(() => {
+    write_file("bus.svg", "the old picture")
+    check_all_or_nothing("{fast_bus} --bits 10 1k 4k7")
   })
 }
 
