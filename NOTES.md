@@ -2,10 +2,15 @@
 
 ## Open questions about the spec
 - **Which threshold does the clock cross?** We take 70%, the one at which it counts as high. The I²C
-  standard measures setup to the clock's 30% point, which is stricter by one clock rise time.
+  standard measures setup to the clock's 30% point, which is stricter by one clock rise time. It matters
+  on ordinary buses: 4.7 kΩ with 200 pF at 400 kHz passes here, and there each rising 1 would fail.
+- **Should a slow rise fail by itself?** The spec only flags setup, so that same bus passes with a rise
+  of 796 ns, where I²C allows 300 ns. A limit could be another option.
 - **Can the two lines have different loads?** The spec gives one bus capacitance, but speaks of "bus
   loads". With equal loads, a larger resistance delays both lines alike, so it can stop the clock
   from getting high but can never cause a setup violation. So the data line may be given its own load.
+- **Should one run compare several loads?** It compares only resistances. If `--capacitance` or any
+  other option is repeated, the last value is used, with no warning.
 - **How long is the setup window?** The spec doesn't say. It's an option, and its default is what I²C
   asks for at that clock rate.
 - **What if the clock never reaches 70%?** Then the bit has no setup window. It's flagged as
@@ -35,8 +40,12 @@
   at most 0.001 ns for the largest RC, it may be put on either side.
 - The setup window includes both of its ends, and may reach back into earlier bits.
 - The rise time and the slew rate come from the exact curve, and aren't rounded to the grid.
+- The curve joins its samples with straight lines, and a mark is at its sample's time. So where a
+  nanosecond is many pixels wide, a fall looks like a ramp, and a mark can be just right of the curve.
 - An edge that never gets past its threshold has no mark.
 - A panel's heading repeats the table's outcome, rise time and slew rate. The outcome is green for a
   pass, and red otherwise.
 - A pattern of more than ten bits makes the picture wider, by 100 pixels for each bit.
+- The picture is saved whole or not at all, but a run that's killed can leave a hidden file beside it.
+- A value whose prefix stands for the point can't have a unit after it, so `4k7Ω` is refused.
 - The table is printed only once the picture is saved.

@@ -29,7 +29,7 @@ A value may have a prefix and a unit, as in `4700`, `4.7k`, `4k7` or `200pF`.
 | `--supply` | The supply voltage, from 1 mV to 1 kV |
 | `--capacitance` | The load on each line, from 1 fF to 1 µF |
 | `--clock` | The clock rate, in whole hertz up to 250 MHz |
-| `--bits` | The pattern of zeros and ones. Underscores and spaces are ignored |
+| `--bits` | The pattern of zeros and ones. Underscores are ignored, and so are spaces if it's in quotes |
 | `-o`, `--out` | The SVG file to write or replace |
 | `--data-capacitance` | Optional. A different load for the data line |
 | `--setup` | Optional. The setup window, in whole nanoseconds up to 1 s, as in `250n`. The default is I²C's: 250 ns up to 100 kHz, 100 ns up to 400 kHz, 50 ns up to 1 MHz, and 10 ns above that |
