@@ -1,22 +1,7 @@
 # Notes
 
 ## Open questions about the spec
-- **Which threshold does the clock cross?** We take 70%, the one at which it counts as high. The I²C
-  standard measures setup to the clock's 30% point, which is stricter by one clock rise time. It matters
-  on ordinary buses: 4.7 kΩ with 200 pF at 400 kHz passes here, and there each rising 1 would fail.
-- **Should a slow rise fail by itself?** The spec only flags setup, so that same bus passes with a rise
-  of 796 ns, where I²C allows 300 ns. A limit could be another option.
-- **Can the two lines have different loads?** The spec gives one bus capacitance, but speaks of "bus
-  loads". With equal loads, a larger resistance delays both lines alike, so it can stop the clock
-  from getting high but can never cause a setup violation. So the data line may be given its own load.
-- **Should one run compare several loads?** It compares only resistances. If `--capacitance` or any
-  other option is repeated, the last value is used, with no warning.
-- **How long is the setup window?** The spec doesn't say. It's an option, and its default is what I²C
-  asks for at that clock rate.
-- **What if the clock never reaches 70%?** Then the bit has no setup window. It's flagged as
-  *unclocked* and not as violated, and the resistance doesn't pass.
-- **What if a 1 rises so slowly that it's still low for the whole window?** By the spec's rule that's
-  no violation, yet the receiver reads a 0. It's flagged as *misread*, and the resistance doesn't pass.
+There are none.
 
 ## Rules that must always hold
 1. A line is high only once it has reached 70% of supply, and low only at or below 30%. Anything in
@@ -28,6 +13,10 @@
 5. Tick labels never overlap.
 6. The picture and the table tell the same story: each crossing is marked where it happens, the
    shading covers just the undefined stretches, and each bad bit is marked.
+7. With `--mode`, a resistance is called ok exactly when it passes all four checks: rise, high, sink
+   and bits. The tables, the picture and the exit code agree on that.
+8. An E24 value from 10 Ω to 10 MΩ is offered exactly when it would be ok if it were given. The
+   suggestion is always one of those.
 
 ## Other rules
 - A released line rises from 0 V as 1 − e^(−t/RC). A line that's pulled down is at 0 V at once.
@@ -38,13 +27,25 @@
 - A crossing is at the first whole nanosecond at which the line is past the threshold. It's worked
   out in floats, to about 15 digits. So if the true time is that close to a whole nanosecond, which is
   at most 0.001 ns for the largest RC, it may be put on either side.
-- The setup window includes both of its ends, and may reach back into earlier bits.
+- The setup window ends at the clock's 70% point, though I²C measures to 30%. It includes both of its
+  ends, and may reach back into earlier bits.
+- The default setup window follows the clock rate, whatever the mode.
+- An unclocked or misread bit isn't counted as violated, but its resistance doesn't pass.
+- A run has one load for each line. If an option is repeated, its last value is used.
 - The rise time and the slew rate come from the exact curve, and aren't rounded to the grid.
 - The curve joins its samples with straight lines, and a mark is at its sample's time. So where a
   nanosecond is many pixels wide, a fall looks like a ramp, and a mark can be just right of the curve.
 - An edge that never gets past its threshold has no mark.
 - A panel's heading repeats the table's outcome, rise time and slew rate. The outcome is green for a
-  pass, and red otherwise.
+  pass, and red otherwise. With `--mode`, the result goes above them, in green if it's ok and in red
+  if not, and "setup met" is green only under an ok.
+- The checks compare figures before they're rounded for the table. So a rise of 300.04 ns is shown as
+  300 ns, and fails a limit of 300 ns.
+- The ends of a tolerance may lie outside 1 Ω to 1 GΩ, and are checked where they lie. The bits aren't
+  checked between an end and the nominal value.
+- `--sink` is used as it's given, even at a supply of 2 V or less.
+- `--tolerance` takes no prefix such as `m`. The picture gives it to four digits, or as "under 0.0001%".
+- Output that can't be written gives exit code 1, even if no resistance is ok.
 - A pattern of more than ten bits makes the picture wider, by 100 pixels for each bit.
 - The picture is saved whole or not at all, but a run that's killed can leave a hidden file beside it.
 - A value whose prefix stands for the point can't have a unit after it, so `4k7Ω` is refused.
