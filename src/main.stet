@@ -6,6 +6,7 @@ import ./bus { Bus }
 import ./options { Options }
 import ./picture
 import ./report
+import ./review { Review }
 import ./timing { Trace }
 
 // Whether these are the bus that was asked for, and its trace for each resistance in turn.
@@ -21,19 +22,19 @@ fn main() -> u8 {
     any cli.read<Options>(_, _, _, _, _) returned given { is_as_asked(given, bus, traces) }
   }
 
-  claim before report.rise_table(bus, traces) {
+  claim before report.tables(bus, traces, _) {
     any cli.read<Options>(_, _, _, _, _) returned given { is_as_asked(given, bus, traces) }
   }
 
   claim cli.read.calls.size <= 1
 
-  // The table is printed only once the picture is saved, and success means that both were written.
+  // The table is printed only once the picture is saved, and 0 or 3 means that both were written.
   claim before print_table(_, _) { io.save_or_print returned _ }
   claim before print_table(text, _) {
-    any report.rise_table(_, _) returned rows { text == rows }
+    any report.tables(_, _, _) returned rows { text == rows }
   }
 
-  claim if result == 0 { picture.write returned _ and print_table returned _ }
+  claim if result is 0 | 3 { picture.write returned _ and print_table returned _ }
 
   // There's no other way to print, apart from the help and the reports of errors.
   claim never uses Stdout except [io.save_or_print, print_table, cli.read, cli.report]
@@ -41,16 +42,18 @@ fn main() -> u8 {
 
   given = cli.read<Options>("pullup") catch e { return cli.report(e) }
   bus = given.bus()
-  traces = given.resistances.map(resistance => Trace(bus, resistance.ohms))
+  resistances = given.resistances.map(resistance => resistance.ohms)
+  review = given.limits().map(limits => Review(bus, limits, resistances))
+  traces = resistances.map(resistance => Trace(bus, resistance))
   free_stream = save_picture(given.out.path(), bus, traces) catch e {
     return io.report(1, "pullup: can't save the picture: {e}")
   }
 
-  print_table(report.rise_table(bus, traces), free_stream) catch e {
+  print_table(report.tables(bus, traces, review), free_stream) catch e {
     return io.report(1, "pullup: can't print the table: {e}")
   }
 
-  0
+  if review is some(found) and not found.has_ok() { 3 } else { 0 }
 }
 
 type Stream = stdout | stderr

@@ -146,3 +146,65 @@ test "the picture marks the bits that the table counts" with scenarios {
     expect svg.count(`class="window"`) == 5
   })
 }
+
+test "a mode adds a table of checks" with scenarios {
+  with_tool(() => {
+    expect run_command("{fast_bus} --mode fast 1000 4700 10000") == CommandResult {
+      stdout: """
+        Pull-up  Line  Rise 30-70%    Slew rate  High after  Bits
+           1 kΩ  both     169.5 ns   7.789 V/µs      241 ns  setup met
+         4.7 kΩ  both     796.5 ns   1.657 V/µs     1132 ns  setup met
+          10 kΩ  both     1.695 µs  0.7789 V/µs     2408 ns  8 unclocked
+
+        Pull-up      Rise  Clock high    Sink  Result
+          limit    300 ns      600 ns    3 mA
+           1 kΩ  169.5 ns     1009 ns  2.9 mA  ok
+         4.7 kΩ  796.5 ns      118 ns  617 µA  fails rise, high
+          10 kΩ  1.695 µs        0 ns  290 µA  fails rise, high, bits
+
+        """,
+    }
+  })
+}
+
+test "a low supply has a lower sink limit, and a current that's at it passes" with scenarios {
+  with_tool(() => {
+    bus = "{fast_bus} --supply 1.8 --capacitance 450p --bits 0110"
+    expect run_command("{bus} --mode fast 719 720") == CommandResult {
+      stdout: """
+        Pull-up  Line  Rise 30-70%   Slew rate  High after  Bits
+          719 Ω  both     274.1 ns  2.626 V/µs      390 ns  setup met
+          720 Ω  both     274.5 ns  2.623 V/µs      391 ns  setup met
+
+        Pull-up      Rise  Clock high      Sink  Result
+          limit    300 ns      600 ns      2 mA
+          719 Ω  274.1 ns      860 ns  2.003 mA  fails sink
+          720 Ω  274.5 ns      859 ns      2 mA  ok
+
+        """,
+    }
+  })
+}
+
+test "if no resistance is ok, everything is written and the exit code is 3" with scenarios {
+  with_tool(() => {
+    result = run_command("{fast_bus} --mode fast 100 4k7")
+    expect result.exit_code == 3 and result.stderr == ""
+    expect result.stdout.contains("fails sink\n") and result.stdout.contains("fails rise, high\n")
+    expect read_file("bus.svg") is some(svg) and svg.ends_with("</svg>\n")
+    expect run_command("{fast_bus} --mode fast -o missing/bus.svg 4k7").exit_code == 1
+  })
+}
+
+test "a clock that's too fast for its mode is refused" with scenarios {
+  with_tool(() => {
+    for (mode, fastest) in [("standard", 100_000), ("fast", 400_000), ("fast-plus", 1_000_000)] {
+      command = "{fast_bus} --capacitance 100p --mode {mode} 1k"
+      expect run_command("{command} --clock {fastest}").exit_code == 0
+      expect run_command("{command} --clock {fastest + 1}") == CommandResult {
+        exit_code: 2,
+        stderr: "pullup: --clock is too fast for that --mode (see --help)\n",
+      }
+    }
+  })
+}

@@ -1,6 +1,7 @@
 // The command line. Each quantity's range is checked here, as it's read.
 import cli
 import ./bus { Bus, Hertz, Setup, Volts, usual_setup }
+import ./mode { Limits, Mode }
 import ./rise { Farads, Ohms }
 import ./units
 
@@ -14,7 +15,10 @@ pub data Options {
   out: cli.File,  // where to save the SVG
   setup: SetupTime?,  // the setup window, such as 250n (default: I²C's for the clock rate)
   data_capacitance: Capacitance?,  // the load on the data line, if it differs from the clock's
+  mode: Mode?,  // check each pull-up against this I²C mode's limits
 }
+  where mode is not some(chosen) or clock.hertz <= chosen.fastest_clock,
+    "--clock is too fast for that --mode"
 
 pub Options is cli.Cli {
   resistances as "RESISTANCE"
@@ -25,6 +29,7 @@ pub Options is cli.Cli {
   out as "-o --out FILE"
   setup as "--setup SECONDS"
   data_capacitance as "--data-capacitance FARADS"
+  mode as "--mode"
 }
 
 pub fn Options.bus(self) -> Bus {
@@ -36,6 +41,12 @@ pub fn Options.bus(self) -> Bus {
     setup: @setup?.nanoseconds else usual_setup(@clock.hertz),
     bits: @bits.values,
   }
+}
+
+// Returns none if there's no mode.
+pub fn Options.limits(self) -> Limits? {
+  mode = try @mode
+  Limits { mode, sink: mode.usual_sink(@supply.volts) }
 }
 
 pub type Resistances = List<Resistance> where it.size > 0

@@ -1,6 +1,8 @@
-// The table that the command prints, and the words that the picture shares with it.
+// The tables that the command prints, and the words that the picture shares with them.
 import unicode
 import ./bus { Bus }
+import ./checks { Assessment }
+import ./review { Review }
 import ./rise { Rise }
 import ./timing { Trace, Verdict }
 import ./units
@@ -28,7 +30,7 @@ fn row(resistance: Str, line: Str, rise: Rise, bus: Bus, result: Str) -> List<Te
 }
 
 // Gives each resistance a row, or one for each line if their loads differ.
-pub fn rise_table(bus: Bus, traces: [Trace]) -> Text {
+fn rise_table(bus: Bus, traces: [Trace]) -> Text {
   var rows: List<List<Text>> = [
     ["Pull-up", "Line", "Rise 30-70%", "Slew rate", "High after", "Bits"],
   ]
@@ -43,4 +45,33 @@ pub fn rise_table(bus: Bus, traces: [Trace]) -> Text {
   }
 
   unicode.format_table(rows, [:right, :left, :right, :right, :right, :left])
+}
+
+// Names the failed checks, as in "fails rise, high".
+pub fn result(assessment: Assessment) -> Text {
+  if assessment.is_ok() { return "ok" }
+  "fails {assessment.failed.map(check => check.name).join(", ")}"
+}
+
+fn figures(rise: F64, high: Int, sink: F64) -> List<Text> {
+  [units.show(rise, :second), "{high} ns", units.show(sink, :ampere)]
+}
+
+fn limits_table(review: Review) -> Text {
+  limits = review.limits
+  var rows: List<List<Text>> = [
+    ["Pull-up", "Rise", "Clock high", "Sink", "Result"],
+    ["limit"] + figures(limits.rise_seconds(), limits.mode.shortest_high, limits.sink),
+  ]
+  for each in review.assessments {
+    resistance = units.show(each.resistance, :ohm)
+    rows.push([resistance] + figures(each.rise, each.high, each.sink) + [result(each)])
+  }
+
+  unicode.format_table(rows, [:right, :right, :right, :right, :left])
+}
+
+pub fn tables(bus: Bus, traces: [Trace], review: Review?) -> Text {
+  nominal = rise_table(bus, traces)
+  if review is some(found) { "{nominal}\n{limits_table(found)}" } else { nominal }
 }

@@ -2,6 +2,7 @@
 
 pub table Unit | symbol: Str | other_spellings: List<Text> {
   volt         | "V"         | ["v"]
+  ampere       | "A"         | []
   farad        | "F"         | []
   ohm          | "Ω"         | ["R", "ohm", "ohms", "\u{2126}"]
   hertz        | "Hz"        | ["hz"]

@@ -1,0 +1,23 @@
+// I²C's speed modes, and the limits that a run holds each pull-up to.
+import ./bus { Hertz, Volts }
+
+pub type Amperes = F64 where 0.5e-3 <= it <= 1.0
+
+// The times are in nanoseconds.
+pub table Mode | label: Str  | fastest_clock: Hertz | longest_rise: Int | shortest_high: Int {
+  standard     | "standard"  | 100_000              | 1000              | 4000
+  fast         | "fast"      | 400_000              | 300               | 600
+  fast_plus    | "fast-plus" | 1_000_000            | 120               | 260
+}
+
+// Returns the most that one of the mode's drivers has to sink.
+pub fn Mode.usual_sink(self, supply: Volts) -> Amperes {
+  match self {
+    :standard | :fast => if supply <= 2.0 { 2e-3 } else { 3e-3 }
+    :fast_plus => 20e-3
+  }
+}
+
+pub data Limits { mode: Mode, sink: Amperes }
+
+pub fn Limits.rise_seconds(self) -> F64 { F64(@mode.longest_rise) / 1e9 }
