@@ -1,29 +1,32 @@
 // Checks one pull-up against a mode's limits.
 import ./bus { Bus, Volts }
 import ./mode { Limits }
-import ./rise { Ohms }
+import ./rise { NominalOhms, Ohms }
 import ./timing { Trace }
 
 pub type Check = rise | high | sink | bits
 
+// Each figure is for the end of the tolerance that's worse for it.
 pub data Assessment {
-  resistance: Ohms,
+  resistance: NominalOhms,
   rise: F64,  // in seconds
   high: Int,  // in nanoseconds
   sink: F64,  // in amperes
   failed: List<Check>,
 }
 
-pub fn Assessment.new(bus: Bus, limits: Limits, resistance: Ohms) -> Assessment {
-  trace = Trace(bus, resistance)
-  rise = max(trace.clock.rise.seconds(), trace.data.rise.seconds())
-  high = shortest_high(bus, trace)
-  sink = sink_current(bus.supply, resistance)
+pub fn Assessment.new(bus: Bus, limits: Limits, resistance: NominalOhms) -> Assessment {
+  bottom = limits.bottom(resistance)
+  slowest = Trace(bus, limits.top(resistance))
+  rise = max(slowest.clock.rise.seconds(), slowest.data.rise.seconds())
+  high = shortest_high(bus, slowest)
+  sink = sink_current(bus.supply, bottom)
   failed = Check.all.filter(check => match check {
     :rise => rise > limits.rise_seconds()
     :high => high < limits.mode.shortest_high
     :sink => not can_sink(limits, sink)
-    :bits => not trace.passes()
+    :bits =>
+      not (slowest.passes() and Trace(bus, resistance).passes() and Trace(bus, bottom).passes())
   })
 
   Assessment { resistance, rise, high, sink, failed }

@@ -10,7 +10,7 @@ const fast_bus = Bus {
   bits: [true, false, true, true],
 }
 
-const fast = Limits { mode: :fast, sink: 3e-3 }
+const fast = Limits { mode: :fast, sink: 3e-3, tolerance: 0.0 }
 
 test "4.7 kΩ and 200 pF, worked by hand" {
   assessment = Assessment(fast_bus, fast, 4700.0)
@@ -62,4 +62,25 @@ test "a bad bit fails by itself, and all four checks can fail at once" {
   expect Assessment(Bus { ..fast_bus, setup: 626 }, fast, 1000.0).failed == [:bits]
   expect Assessment(Bus { ..fast_bus, clock_load: 1e-6 }, fast, 100.0).failed
     == [:rise, :high, :sink, :bits]
+}
+
+test "each figure is for its own end of the tolerance" {
+  assessment = Assessment(fast_bus, Limits { ..fast, tolerance: 20.0 }, 1000.0)
+  expect assessment.rise == Assessment(fast_bus, fast, 1200.0).rise
+  expect assessment.high == Assessment(fast_bus, fast, 1200.0).high
+  expect assessment.sink == Assessment(fast_bus, fast, 800.0).sink
+}
+
+test "a bad bit counts at the bottom, the nominal value or the top alone" {
+  // The clock takes either as long as the data to get high or 1 ns longer, as rounding has it. This
+  // window needs the extra nanosecond.
+  bus = Bus { ..fast_bus, clock_load: 2e-12, data_load: 1.9e-12, setup: 626 }
+  (nominal, passes) = each(
+    (2500.0, [false, true, true]),
+    (3200.0, [true, false, true]),
+    (2600.0, [true, true, false]),
+  )
+
+  expect [0.8, 1.0, 1.2].map(share => Trace(bus, nominal * share).passes()) == passes
+  expect Assessment(bus, Limits { ..fast, tolerance: 20.0 }, nominal).failed == [:bits]
 }

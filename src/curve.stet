@@ -22,7 +22,7 @@ pub fn sample_pulse(rise: Rise, pulse: Span) -> List<Sample> {
   ]
 
   // The stride is rounded down, since a longer one would cut the curve's corner.
-  time_constant = rise.time_constant.to_int() else panic("RC is at most 1,000 s")
+  time_constant = rise.time_constant.to_int() else panic("RC is at most 1,200 s")
   stride = max(1, time_constant / samples_per_time_constant)
   for step in 0..=(time_constant + 1) * time_constants_to_settle / stride {
     offsets.push(step * stride)

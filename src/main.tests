@@ -208,3 +208,93 @@ test "a clock that's too fast for its mode is refused" with scenarios {
     }
   })
 }
+
+test "the sink limit can be replaced, and the checks allow for a tolerance" with scenarios {
+  with_tool(() => {
+    bus = "{fast_bus} --supply 5 --capacitance 100p --data-capacitance 220p --clock 900000"
+    limits = "--mode fast-plus --sink 10m --tolerance 1"
+    expect run_command("{bus} {limits} 100 470 680") == CommandResult {
+      stdout: """
+        Pull-up  Line   Rise 30-70%   Slew rate  High after  Bits
+          100 Ω  clock     8.473 ns    236 V/µs       13 ns  setup met
+                 data      18.64 ns  107.3 V/µs       27 ns
+          470 Ω  clock     39.82 ns  50.22 V/µs       57 ns  setup met
+                 data      87.61 ns  22.83 V/µs      125 ns
+          680 Ω  clock     57.62 ns  34.71 V/µs       82 ns  setup met
+                 data      126.8 ns  15.78 V/µs      181 ns
+
+        Pull-up      Rise  Clock high      Sink  Result
+          limit    120 ns      260 ns     10 mA
+          100 Ω  18.83 ns      542 ns  46.46 mA  fails sink
+          470 Ω  88.49 ns      497 ns  9.886 mA  ok
+          680 Ω    128 ns      472 ns  6.833 mA  fails rise
+
+        """,
+    }
+
+    expect run_command("{fast_bus} --supply 1.8 --mode fast --sink 3mA 510").exit_code == 0
+  })
+}
+
+test "a resistance that meets setup can still fail its bits within the tolerance" with scenarios {
+  with_tool(() => {
+    bus = "{fast_bus} --capacitance 300p --data-capacitance 100p --clock 100000 --bits 1010"
+    limits = "--setup 2880n --mode standard --tolerance 5"
+    expect run_command("{bus} {limits} 1600 1800 2700") == CommandResult {
+      stdout: """
+        Pull-up  Line   Rise 30-70%   Slew rate  High after  Bits
+         1.6 kΩ  clock     406.7 ns  3.246 V/µs      578 ns  setup met
+                 data      135.6 ns  9.737 V/µs      193 ns
+         1.8 kΩ  clock     457.5 ns  2.885 V/µs      651 ns  setup met
+                 data      152.5 ns  8.655 V/µs      217 ns
+         2.7 kΩ  clock     686.3 ns  1.923 V/µs      976 ns  setup met
+                 data      228.8 ns   5.77 V/µs      326 ns
+
+        Pull-up      Rise  Clock high      Sink  Result
+          limit      1 µs     4000 ns      3 mA
+         1.6 kΩ    427 ns     4393 ns  1.908 mA  fails bits
+         1.8 kΩ  480.4 ns     4317 ns  1.696 mA  ok
+         2.7 kΩ  720.6 ns     3976 ns  1.131 mA  fails high
+
+        """,
+    }
+  })
+}
+
+test "a sink limit or a tolerance is refused without a mode" with scenarios {
+  with_tool(() => {
+    for (option, value) in [("--sink", "6m"), ("--tolerance", "5"), ("--tolerance", "0")] {
+      expect run_command("{fast_bus} {option} {value} 1k")
+        == CommandResult { exit_code: 2, stderr: "pullup: {option} needs --mode (see --help)\n" }
+    }
+
+    expect read_file("bus.svg") is none
+  })
+}
+
+test "a sink limit and a tolerance are accepted up to the ends of their ranges" with scenarios {
+  with_tool(() => {
+    command = "{fast_bus} --capacitance 10p --mode fast 10k"
+    for (option, end, past) in [
+      ("--sink", "0.5m", "0.499m"),
+      ("--sink", "1A", "1.001"),
+      ("--tolerance", "0", "-0.1"),
+      ("--tolerance", "20%", "20.001"),
+    ] {
+      expect run_command("{command} {option} {end}").exit_code == 0
+      refused = run_command("{command} {option} {past}")
+      expect refused.exit_code == 2 and refused.stderr.starts_with("pullup: {option} must be ")
+    }
+  })
+}
+
+test "a tolerance reaches past the range of resistances that can be given" with scenarios {
+  with_tool(() => {
+    result = run_command("{fast_bus} --capacitance 1u --mode fast --tolerance 20 1 1G")
+    expect result.exit_code == 3
+    expect result.stdout.contains(
+      "1 Ω  1.017 µs        0 ns   3.625 A  fails rise, high, sink, bits\n"
+    )
+    expect result.stdout.contains("1 GΩ  1.017 ks        0 ns  3.625 nA  fails rise, high, bits\n")
+  })
+}

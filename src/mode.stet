@@ -1,7 +1,9 @@
 // I²C's speed modes, and the limits that a run holds each pull-up to.
 import ./bus { Hertz, Volts }
+import ./rise { NominalOhms, Ohms }
 
 pub type Amperes = F64 where 0.5e-3 <= it <= 1.0
+pub type Percent = F64 where 0.0 <= it <= 20.0
 
 // The times are in nanoseconds.
 pub table Mode | label: Str  | fastest_clock: Hertz | longest_rise: Int | shortest_high: Int {
@@ -18,6 +20,10 @@ pub fn Mode.usual_sink(self, supply: Volts) -> Amperes {
   }
 }
 
-pub data Limits { mode: Mode, sink: Amperes }
+pub data Limits { mode: Mode, sink: Amperes, tolerance: Percent }
 
 pub fn Limits.rise_seconds(self) -> F64 { F64(@mode.longest_rise) / 1e9 }
+
+// The two ends of a resistor's tolerance.
+pub fn Limits.bottom(self, nominal: NominalOhms) -> Ohms { nominal * (1.0 - @tolerance / 100.0) }
+pub fn Limits.top(self, nominal: NominalOhms) -> Ohms { nominal * (1.0 + @tolerance / 100.0) }

@@ -1,8 +1,8 @@
 // The command line. Each quantity's range is checked here, as it's read.
 import cli
 import ./bus { Bus, Hertz, Setup, Volts, usual_setup }
-import ./mode { Limits, Mode }
-import ./rise { Farads, Ohms }
+import ./mode { Amperes, Limits, Mode, Percent }
+import ./rise { Farads, NominalOhms }
 import ./units
 
 // Draws a two-wire open-drain bus with each pull-up, and prints its rise time and slew rate.
@@ -16,8 +16,12 @@ pub data Options {
   setup: SetupTime?,  // the setup window, such as 250n (default: I²C's for the clock rate)
   data_capacitance: Capacitance?,  // the load on the data line, if it differs from the clock's
   mode: Mode?,  // check each pull-up against this I²C mode's limits
+  sink: SinkLimit?,  // the most that a driver can sink, such as 6m (default: the mode's)
+  tolerance: Tolerance?,  // the resistors' tolerance, such as 5 (default: 0)
 }
-  where mode is not some(chosen) or clock.hertz <= chosen.fastest_clock,
+  where mode is not none or sink is none, "--sink needs --mode",
+    mode is not none or tolerance is none, "--tolerance needs --mode",
+    mode is not some(chosen) or clock.hertz <= chosen.fastest_clock,
     "--clock is too fast for that --mode"
 
 pub Options is cli.Cli {
@@ -30,6 +34,8 @@ pub Options is cli.Cli {
   setup as "--setup SECONDS"
   data_capacitance as "--data-capacitance FARADS"
   mode as "--mode"
+  sink as "--sink AMPERES"
+  tolerance as "--tolerance PERCENT"
 }
 
 pub fn Options.bus(self) -> Bus {
@@ -46,12 +52,16 @@ pub fn Options.bus(self) -> Bus {
 // Returns none if there's no mode.
 pub fn Options.limits(self) -> Limits? {
   mode = try @mode
-  Limits { mode, sink: mode.usual_sink(@supply.volts) }
+  Limits {
+    mode,
+    sink: @sink?.amperes else mode.usual_sink(@supply.volts),
+    tolerance: @tolerance?.percent else 0.0,
+  }
 }
 
 pub type Resistances = List<Resistance> where it.size > 0
 
-pub data Resistance { ohms: Ohms }
+pub data Resistance { ohms: NominalOhms }
 
 pub Resistance is Shown {
   fn text(self) -> Text { units.show(@ohms, :ohm) }
@@ -60,7 +70,7 @@ pub Resistance is Shown {
 pub Resistance is FromText {
   misfit = "must be from 1 to 1G ohms, such as 4.7k"
   fn read(text: Str) -> Resistance? {
-    Resistance { ohms: try Ohms.of(try units.parse(text, :ohm)) }
+    Resistance { ohms: try NominalOhms.of(try units.parse(text, :ohm)) }
   }
 }
 
@@ -113,6 +123,32 @@ pub SetupTime is FromText {
 
   fn read(text: Str) -> SetupTime? {
     SetupTime { nanoseconds: try Setup.of(try units.parse_whole(text, :second, scale: 9)) }
+  }
+}
+
+pub data SinkLimit { amperes: Amperes }
+
+pub SinkLimit is Shown {
+  fn text(self) -> Text { units.show(@amperes, :ampere) }
+}
+
+pub SinkLimit is FromText {
+  misfit = "must be from 0.5m to 1 amperes, such as 6m"
+  fn read(text: Str) -> SinkLimit? {
+    SinkLimit { amperes: try Amperes.of(try units.parse(text, :ampere)) }
+  }
+}
+
+pub data Tolerance { percent: Percent }
+
+pub Tolerance is Shown {
+  fn text(self) -> Text { units.show_percent(@percent) }
+}
+
+pub Tolerance is FromText {
+  misfit = "must be from 0 to 20 percent, such as 5"
+  fn read(text: Str) -> Tolerance? {
+    Tolerance { percent: try Percent.of(try units.parse_percent(text)) }
   }
 }
 

@@ -2,11 +2,11 @@
 import ./bus { Bus }
 import ./checks { Assessment }
 import ./mode { Limits }
-import ./rise { Ohms }
+import ./rise { NominalOhms }
 
 pub data Review { limits: Limits, assessments: List<Assessment> }
 
-pub fn Review.new(bus: Bus, limits: Limits, resistances: [Ohms]) -> Review {
+pub fn Review.new(bus: Bus, limits: Limits, resistances: [NominalOhms]) -> Review {
   Review { limits, assessments: resistances.map(each => Assessment(bus, limits, each)) }
 }
 

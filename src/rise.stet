@@ -1,9 +1,12 @@
 // How a released line charges through its pull-up.
 
-// These ranges are far wider than any real bus. They keep RC to 1,000 s, so that a float resolves
+// These ranges are far wider than any real bus. They keep RC to 1,200 s, so that a float resolves
 // it to well under a nanosecond, and they catch a forgotten prefix, as in 200 for 200p.
-pub type Ohms = F64 where 1.0 <= it <= 1e9
+pub type NominalOhms = F64 where 1.0 <= it <= 1e9
 pub type Farads = F64 where 1e-15 <= it <= 1e-6
+
+// A real resistor can be up to 20% off its nominal value.
+pub type Ohms = F64 where 0.8 <= it <= 1.2e9
 
 // The thresholds, as fractions of the supply.
 pub const low_threshold = 0.3
@@ -43,7 +46,7 @@ pub fn Rise.new(resistance: Ohms, capacitance: Farads) -> Rise {
   }
 }
 
-fn whole(nanoseconds: F64) -> Int { nanoseconds.to_int() else panic("RC is at most 1,000 s") }
+fn whole(nanoseconds: F64) -> Int { nanoseconds.to_int() else panic("RC is at most 1,200 s") }
 
 // Returns the line's voltage as a fraction of the supply.
 pub fn Rise.fraction_after(self, nanoseconds: Int) -> F64 {

@@ -29,5 +29,5 @@ test "a sample that's a hair below 30% is low, though the curve rounds to above 
 }
 
 test "the crossings are right at the ends of the ranges" {
-  expect_crossings_on_curve(Rise(each(1.0, 1e9), each(1e-15, 1e-6)))
+  expect_crossings_on_curve(Rise(each(0.8, 1.0, 1e9, 1.2e9), each(1e-15, 1e-6)))
 }

@@ -46,6 +46,13 @@ pub fn parse_whole(text: Str, unit: Unit, scale: Int = 0) -> Int? {
   if value == value.floor() { value.to_int() } else { none }
 }
 
+// Reads a plain number, which may have a percent sign.
+pub fn parse_percent(text: Str) -> F64? {
+  number_end = text.skip(0, digits_and_point)
+  if number_end < text.size and text[number_end..].trim_start() != "%" { return none }
+  text[..number_end].to_float()
+}
+
 fn scaled(number: Str, exponent: Int) -> F64? { "{number}e{exponent}".to_float() }
 
 // Returns the power of ten that a suffix such as "kHz", "k" or "Hz" stands for.
@@ -64,6 +71,12 @@ pub fn show(value: F64, unit: Unit) -> Text {
   prefix =
     Prefix.all.last_where(each => value >= 0.99995 * 10.0.powi(each.exponent)) else Prefix.femto
   "{four_digits(value / 10.0.powi(prefix.exponent))} {prefix.symbol}{unit.symbol}"
+}
+
+// A share can be as close to 0 as anyone cares to type, so this cuts its zeros short.
+pub fn show_percent(value: F64) -> Text {
+  if value == 0.0 { return "0%" }
+  if value < 0.0001 { "under 0.0001%" } else { "{four_digits(value)}%" }
 }
 
 // Writes a positive number to four significant digits, or all of those before its point.

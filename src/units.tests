@@ -38,3 +38,12 @@ test "what's shown reads back to four digits" (count: u32, unit: Unit) {
   read_back = parse(show(value, unit), unit) else panic("it can't be read")
   expect (read_back / value - 1.0).abs() <= 0.00051
 }
+
+test "a percentage is a plain number, with or without its sign" {
+  expect parse_percent(each("5", "5%", "5 %", "5.0", "05")) == 5.0
+  expect parse_percent(each("0.1", ".1%")) == 0.1
+  expect parse_percent(each("", "%", ".", "5%%", "%5", "5 ", "-1", "+1", "500m", "1e1", "nan"))
+    is none
+  expect [0.0, 1e-300, 0.0001, 0.1, 20.0].map(value => show_percent(value))
+    == ["0%", "under 0.0001%", "0.0001%", "0.1%", "20%"]
+}
