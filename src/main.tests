@@ -162,6 +162,9 @@ test "a mode adds a table of checks" with scenarios {
          4.7 kΩ  796.5 ns      118 ns  617 µA  fails rise, high
           10 kΩ  1.695 µs        0 ns  290 µA  fails rise, high, bits
 
+        E24 values that fit: 1 kΩ to 1.6 kΩ
+        Suggested: 1.3 kΩ
+
         """,
     }
   })
@@ -180,6 +183,9 @@ test "a low supply has a lower sink limit, and a current that's at it passes" wi
           limit    300 ns      600 ns      2 mA
           719 Ω  274.1 ns      860 ns  2.003 mA  fails sink
           720 Ω  274.5 ns      859 ns      2 mA  ok
+
+        E24 values that fit: 750 Ω
+        Suggested: 750 Ω
 
         """,
     }
@@ -229,6 +235,9 @@ test "the sink limit can be replaced, and the checks allow for a tolerance" with
           470 Ω  88.49 ns      497 ns  9.886 mA  ok
           680 Ω    128 ns      472 ns  6.833 mA  fails rise
 
+        E24 values that fit: 470 Ω to 620 Ω
+        Suggested: 560 Ω
+
         """,
     }
 
@@ -255,6 +264,9 @@ test "a resistance that meets setup can still fail its bits within the tolerance
          1.6 kΩ    427 ns     4393 ns  1.908 mA  fails bits
          1.8 kΩ  480.4 ns     4317 ns  1.696 mA  ok
          2.7 kΩ  720.6 ns     3976 ns  1.131 mA  fails high
+
+        E24 values that fit: 1.8 kΩ to 2.4 kΩ
+        Suggested: 2.2 kΩ
 
         """,
     }
@@ -296,5 +308,28 @@ test "a tolerance reaches past the range of resistances that can be given" with 
       "1 Ω  1.017 µs        0 ns   3.625 A  fails rise, high, sink, bits\n"
     )
     expect result.stdout.contains("1 GΩ  1.017 ks        0 ns  3.625 nA  fails rise, high, bits\n")
+  })
+}
+
+test "the values that fit are listed in runs, whatever was given" with scenarios {
+  with_tool(() => {
+    // With so little load, rounding decides which values meet this window.
+    command = "{fast_bus} --capacitance 2p --data-capacitance 1.9p --setup 626n --mode fast"
+    for (resistance, exit_code) in [("1k", 3), ("6k2", 3), ("6k8", 0)] {
+      result = run_command("{command} {resistance}")
+      expect result.exit_code == exit_code
+      expect result.stdout.ends_with("""
+        E24 values that fit: 1.3 kΩ, 3 kΩ, 3.9 kΩ to 5.6 kΩ, 6.8 kΩ to 160 kΩ
+        Suggested: 24 kΩ
+
+        """)
+    }
+  })
+}
+
+test "a resistance can be ok though no E24 value fits" with scenarios {
+  with_tool(() => {
+    result = run_command("{fast_bus} --capacitance 360p --mode fast 976")
+    expect result.exit_code == 0 and result.stdout.ends_with("  ok\n\nE24 values that fit: none\n")
   })
 }

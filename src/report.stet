@@ -2,6 +2,7 @@
 import unicode
 import ./bus { Bus }
 import ./checks { Assessment }
+import ./e24
 import ./review { Review }
 import ./rise { Rise }
 import ./timing { Trace, Verdict }
@@ -71,7 +72,17 @@ fn limits_table(review: Review) -> Text {
   unicode.format_table(rows, [:right, :right, :right, :right, :left])
 }
 
+fn advice(review: Review) -> Text {
+  suggestion = review.suggestion() else return "E24 values that fit: none\n"
+  runs = e24.runs(review.fitting).map(((first, last)) => {
+    from = units.show(first, :ohm)
+    if first == last { from } else { "{from} to {units.show(last, :ohm)}" }
+  })
+
+  "E24 values that fit: {runs.join(", ")}\nSuggested: {units.show(suggestion, :ohm)}\n"
+}
+
 pub fn tables(bus: Bus, traces: [Trace], review: Review?) -> Text {
   nominal = rise_table(bus, traces)
-  if review is some(found) { "{nominal}\n{limits_table(found)}" } else { nominal }
+  if review is some(found) { "{nominal}\n{limits_table(found)}\n{advice(found)}" } else { nominal }
 }
