@@ -34,6 +34,11 @@ pub fn Assessment.new(bus: Bus, limits: Limits, resistance: NominalOhms) -> Asse
 
 pub fn Assessment.is_ok(self) -> Bool { @failed.is_empty() }
 
+// Makes just the sink check.
+pub fn passes_sink(bus: Bus, limits: Limits, resistance: NominalOhms) -> Bool {
+  can_sink(limits, sink_current(bus.supply, limits.bottom(resistance)))
+}
+
 // The clock's pulses can differ by a nanosecond, since their ends are rounded to the grid.
 fn shortest_high(bus: Bus, trace: Trace) -> Int {
   highs = List.filled_by(trace.bits.size, index => {

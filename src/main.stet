@@ -42,8 +42,8 @@ fn main() -> u8 {
 
   given = cli.read<Options>("pullup") catch e { return cli.report(e) }
   bus = given.bus()
-  resistances = given.resistances.map(resistance => resistance.ohms)
-  review = given.limits().map(limits => Review(bus, limits, resistances))
+  review = given.limits().map(limits => Review(bus, limits, given.pull_ups()))
+  resistances = review?.resistances() else given.pull_ups()
   traces = resistances.map(resistance => Trace(bus, resistance))
   free_stream = save_picture(given.out.path(), bus, traces) catch e {
     return io.report(1, "pullup: can't save the picture: {e}")

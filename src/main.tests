@@ -68,7 +68,11 @@ test "a bad value is refused by name" with scenarios {
     }
 
     expect run_command("{fast_bus} 0").stderr.starts_with("pullup: RESISTANCE must be ")
-    expect run_command(fast_bus).exit_code == 2
+    expect run_command(fast_bus) == CommandResult {
+      exit_code: 2,
+      stderr: "pullup: too few arguments for RESISTANCE...: expected at least 1 (see --help)\n",
+    }
+
     expect read_file("bus.svg") is none
   })
 }
@@ -275,8 +279,9 @@ test "a resistance that meets setup can still fail its bits within the tolerance
 
 test "a sink limit or a tolerance is refused without a mode" with scenarios {
   with_tool(() => {
+    resistances = each("1k", "")
     for (option, value) in [("--sink", "6m"), ("--tolerance", "5"), ("--tolerance", "0")] {
-      expect run_command("{fast_bus} {option} {value} 1k")
+      expect run_command("{fast_bus} {option} {value} {resistances}")
         == CommandResult { exit_code: 2, stderr: "pullup: {option} needs --mode (see --help)\n" }
     }
 
@@ -331,5 +336,58 @@ test "a resistance can be ok though no E24 value fits" with scenarios {
   with_tool(() => {
     result = run_command("{fast_bus} --capacitance 360p --mode fast 976")
     expect result.exit_code == 0 and result.stdout.ends_with("  ok\n\nE24 values that fit: none\n")
+  })
+}
+
+test "with no resistances, the suggestion is drawn and tabulated" with scenarios {
+  with_tool(() => {
+    bus = "{fast_bus} --capacitance 100p --clock 100000"
+    expect run_command("{bus} --mode standard --tolerance 5") == CommandResult {
+      stdout: """
+        Pull-up  Line  Rise 30-70%   Slew rate  High after  Bits
+           3 kΩ  both     254.2 ns  5.193 V/µs      362 ns  setup met
+
+        Pull-up      Rise  Clock high      Sink  Result
+          limit      1 µs     4000 ns      3 mA
+           3 kΩ  266.9 ns     4620 ns  1.018 mA  ok
+
+        E24 values that fit: 1.1 kΩ to 7.5 kΩ
+        Suggested: 3 kΩ
+
+        """,
+    }
+
+    svg = read_file("bus.svg") else panic("there's no picture")
+    expect svg.count(`class="panel"`) == 1 and svg.contains(">3 kΩ<")
+  })
+}
+
+test "if nothing fits either, it shows the smallest value that passes sink" with scenarios {
+  with_tool(() => {
+    bus = "{fast_bus} --capacitance 400p --bits 1011 --mode fast"
+    expect run_command(bus) == CommandResult {
+      exit_code: 3,
+      stdout: """
+        Pull-up  Line  Rise 30-70%   Slew rate  High after  Bits
+           1 kΩ  both     338.9 ns  3.895 V/µs      482 ns  setup met
+
+        Pull-up      Rise  Clock high    Sink  Result
+          limit    300 ns      600 ns    3 mA
+           1 kΩ  338.9 ns      768 ns  2.9 mA  fails rise
+
+        E24 values that fit: none
+
+        """,
+    }
+
+    for (options, smallest) in [
+      ("--tolerance 5", "1.1 kΩ"),
+      ("--supply 1k --sink 0.5m --tolerance 20", "2.7 MΩ"),
+      ("--supply 1m --capacitance 1u", "10 Ω"),
+    ] {
+      result = run_command("{bus} {options}")
+      expect result.exit_code == 3 and result.stdout.count(" {smallest}  ") == 2
+      expect read_file("bus.svg") is some(svg) and svg.contains(">{smallest}<")
+    }
   })
 }

@@ -7,7 +7,8 @@ import ./units
 
 // Draws a two-wire open-drain bus with each pull-up, and prints its rise time and slew rate.
 pub data Options {
-  resistances: Resistances,  // the pull-ups to compare, such as 1k 2.2k 4k7
+  // the pull-ups to compare, such as 1k 2.2k 4k7 (optional with --mode)
+  resistances: List<Resistance>,
   supply: Supply,  // the supply voltage, such as 3.3
   capacitance: Capacitance,  // the load on each line, such as 200p
   clock: ClockRate,  // the clock rate, such as 400k
@@ -21,6 +22,8 @@ pub data Options {
 }
   where mode is not none or sink is none, "--sink needs --mode",
     mode is not none or tolerance is none, "--tolerance needs --mode",
+    mode is not none or resistances.size > 0,
+    "too few arguments for RESISTANCE...: expected at least 1",
     mode is not some(chosen) or clock.hertz <= chosen.fastest_clock,
     "--clock is too fast for that --mode"
 
@@ -49,6 +52,8 @@ pub fn Options.bus(self) -> Bus {
   }
 }
 
+pub fn Options.pull_ups(self) -> List<NominalOhms> { @resistances.map(each => each.ohms) }
+
 // Returns none if there's no mode.
 pub fn Options.limits(self) -> Limits? {
   mode = try @mode
@@ -58,8 +63,6 @@ pub fn Options.limits(self) -> Limits? {
     tolerance: @tolerance?.percent else 0.0,
   }
 }
-
-pub type Resistances = List<Resistance> where it.size > 0
 
 pub data Resistance { ohms: NominalOhms }
 
