@@ -391,3 +391,19 @@ test "if nothing fits either, it shows the smallest value that passes sink" with
     }
   })
 }
+
+test "the picture names the mode, its limits, the tolerance and the suggestion" with scenarios {
+  with_tool(() => {
+    expect run_command("{fast_bus} --mode fast --sink 6m --tolerance 0.1 1k").exit_code == 0
+    svg = read_file("bus.svg") else panic("there's no picture")
+    expect svg.contains(
+      ">I²C fast mode · rise ≤ 300 ns · clock high ≥ 600 ns · sink ≤ 6 mA · 0.1% tolerance · <"
+    )
+    expect svg.contains(">suggested 910 Ω<")  // There are 13 values from 510 Ω to 1.6 kΩ.
+    expect run_command("{fast_bus} --mode fast-plus --capacitance 1n").exit_code == 3
+    expect read_file("bus.svg") is some(other)
+      and other.contains(">I²C fast-plus mode · ")
+      and other.contains(" · 0% tolerance · ")
+      and other.contains(">no E24 value fits<")
+  })
+}

@@ -16,6 +16,10 @@ pub table of_verdict(verdict: Verdict) -> Rgb {
   :unclocked => srgb(0x4a5578)
 }
 
+pub fn of_pass(passes: Bool) -> Rgb {
+  of_verdict(if passes { :met } else { :violated })
+}
+
 // `strength` goes from 0 for bare paper to 1 for the color itself.
 pub fn tint(color: Rgb, strength: F32) -> Rgb { paper.mix(color, strength) }
 

@@ -2,9 +2,11 @@
 import markup
 import ./axis { Axis }
 import ./bus { Bus }
+import ./checks { Assessment }
 import ./lane { pixels }
 import ./palette { css, tint }
 import ./report
+import ./review { Review }
 import ./rise { high_threshold }
 import ./timing { Bit, Trace, Verdict }
 import ./units
@@ -15,6 +17,9 @@ const right_margin = 60
 const least_plot_width = 1000
 const least_bit_width = 100
 const header_height = 88
+
+// A mode adds a line to the header, and one above each panel.
+const line_height = 20
 
 // These go down from the top of a panel.
 const clock_top = 44
@@ -31,25 +36,28 @@ fn time_axis(bus: Bus) -> Axis {
 }
 
 // Passes the file to `add` a panel at a time.
-pub fn write<E>(bus: Bus, traces: [Trace], add: fn([u8]) fails E) {
+pub fn write<E>(bus: Bus, traces: [Trace], review: Review?, add: fn([u8]) fails E) {
   axis = time_axis(bus)
   width = left_margin + axis.width + right_margin
-  height = header_height + traces.size * panel_height
+  added = if review is none { 0 } else { line_height }
+  height = header_height + added + traces.size * (added + panel_height)
   opening: Html = """
     <svg xmlns="http://www.w3.org/2000/svg" width="{width}" height="{height}" viewBox="0 0 {width} {height}" font-family="DejaVu Sans, Verdana, sans-serif" font-size="11" fill="{css(palette.ink)}">
     <rect width="{width}" height="{height}" fill="{css(palette.paper)}"/>
-    {header(bus)}
+    {header(bus, review)}
 
     """
   add(opening.xml())
   for index, trace in traces {
-    add(panel(bus, trace, axis, header_height + index * panel_height).xml())
+    top = header_height + added + index * (added + panel_height) + added
+    assessment = review.map(found => found.assessments[index])
+    add(panel(bus, trace, assessment, axis, top).xml())
   }
 
   add("</svg>\n")
 }
 
-fn header(bus: Bus) -> Html {
+fn header(bus: Bus, review: Review?) -> Html {
   clock_load = units.show(bus.clock_load, :farad)
   loads = if bus.clock_load == bus.data_load {
     "{clock_load} on each line"
@@ -59,15 +67,35 @@ fn header(bus: Bus) -> Html {
 
   supply = units.show(bus.supply, :volt)
   rate = units.show(F64(bus.rate), :hertz)
+  rest: Html = if review is some(found) {
+    "{mode_line(found)}\n{legend(63 + line_height)}"
+  } else {
+    legend(63)
+  }
 
   """
     <text x="{page_margin}" y="30" font-size="18" font-weight="bold">Pull-up rise</text>
     <text x="{page_margin}" y="50" font-size="13" fill="{css(palette.faint_ink)}">{supply} supply · {loads} · {rate} clock · {bus.setup} ns setup window</text>
-    {legend()}
+    {rest}
     """
 }
 
-fn legend() -> Html {
+fn mode_line(review: Review) -> Html {
+  limits = review.limits
+  rise = units.show(limits.rise_seconds(), :second)
+  sink = units.show(limits.sink, :ampere)
+  suggestion = if review.suggestion() is some(value) {
+    "suggested {units.show(value, :ohm)}"
+  } else {
+    "no E24 value fits"
+  }
+
+  """
+    <text class="mode" x="{page_margin}" y="{50 + line_height}" font-size="13" fill="{css(palette.faint_ink)}">I²C {limits.mode.label} mode · rise ≤ {rise} · clock high ≥ {limits.mode.shortest_high} ns · sink ≤ {sink} · {units.show_percent(limits.tolerance)} tolerance · <tspan font-weight="bold" fill="{css(palette.ink)}">{suggestion}</tspan></text>
+    """
+}
+
+fn legend(top: Int) -> Html {
   ink = css(palette.ink)
   var keys: List<(Html, Text)> = [
     (
@@ -86,7 +114,7 @@ fn legend() -> Html {
   var entries = List<Html>(), left = page_margin
   for (symbol, words) in keys {
     entries.push(
-      "<g transform='translate({left} 63)'>{symbol}<text x='17' y='10'>{words}</text></g>\n"
+      "<g transform='translate({left} {top})'>{symbol}<text x='17' y='10'>{words}</text></g>\n"
     )
     left += 40 + words.size * 6
   }
@@ -101,12 +129,12 @@ table meaning(verdict: Verdict) -> Str {
   :unclocked => "unclocked: SCL never high"
 }
 
-fn panel(bus: Bus, trace: Trace, axis: Axis, top: Int) -> Html {
+fn panel(bus: Bus, trace: Trace, assessment: Assessment?, axis: Axis, top: Int) -> Html {
   bits = List.filled_by(trace.bits.size, index => bit_column(bus, trace.bits[index], index, axis))
 
   """
     <g class="panel" transform="translate({left_margin} {top})">
-    {heading(bus, trace, axis)}
+    {heading(bus, trace, assessment, axis)}
     {bits}
     <g class="clock" transform="translate(0 {clock_top})">
     {lane.draw("SCL", trace.clock, palette.clock, bus.supply, axis)}
@@ -120,17 +148,33 @@ fn panel(bus: Bus, trace: Trace, axis: Axis, top: Int) -> Html {
     """
 }
 
-fn heading(bus: Bus, trace: Trace, axis: Axis) -> Html {
+// A result has its own line, since the edges' figures can fill the other.
+fn heading(bus: Bus, trace: Trace, assessment: Assessment?, axis: Axis) -> Html {
   clock =
     "rise {report.rise_time(trace.clock.rise)}, slew {report.slew_rate(trace.clock.rise, bus)}"
   data = "rise {report.rise_time(trace.data.rise)}, slew {report.slew_rate(trace.data.rise, bus)}"
   edges = if bus.clock_load == bus.data_load { clock } else { "SCL {clock} · SDA {data}" }
   left = page_margin - left_margin
-  color = css(palette.of_verdict(if trace.passes() { :met } else { :violated }))
+  rule = css(tint(palette.faint_ink, 0.3))
+  name = units.show(trace.resistance, :ohm)
+  above: Html = match assessment {
+    none => """
+      <line x1="{left}" x2="{axis.width}" stroke="{rule}"/>
+      <text x="{left}" y="25" font-size="15" font-weight="bold">{name}</text>
+      """
+    some(checked) => """
+      <line x1="{left}" x2="{axis.width}" y1="{-line_height}" y2="{-line_height}" stroke="{rule}"/>
+      <text x="{left}" y="{25 - line_height}" font-size="15" font-weight="bold">{name}</text>
+      <text class="result" y="{25 - line_height}" font-size="13" font-weight="bold" fill="{css(palette.of_pass(checked.is_ok()))}">{report.result(checked)}</text>
+      """
+  }
+
+  // Green would make a resistance look fine, though it meets setup and fails a check.
+  is_overruled = trace.passes() and assessment is some(checked) and not checked.is_ok()
+  color = css(if is_overruled { palette.ink } else { palette.of_pass(trace.passes()) })
 
   """
-    <line x1="{left}" x2="{axis.width}" stroke="{css(tint(palette.faint_ink, 0.3))}"/>
-    <text x="{left}" y="25" font-size="15" font-weight="bold">{units.show(trace.resistance, :ohm)}</text>
+    {above}
     <text y="25" font-size="13"><tspan class="outcome" font-weight="bold" fill="{color}">{report.outcome(trace)}</tspan> · {edges}</text>
     """
 }

@@ -20,6 +20,15 @@ COMMANDS = [
     f"--supply 5 --capacitance 200p --clock 250M --bits {'10' * 150} 1k",
 ]
 
+# With a mode, these give the longest header, and the longest result over the longest figures.
+COMMANDS += [
+    "--supply 3.3 --capacitance 200p --clock 400k --bits 1011_0010 --mode fast 1k 4k7 10k",
+    "--supply 888.8 --capacitance 1.234f --clock 1 --bits 1 --mode standard --sink 888.8m --tolerance 0.0008888",
+    f"--supply 5 --capacitance 1n --clock 1M --bits 1 --mode fast-plus --sink 888.8u --tolerance 0.{'0' * 200}1",
+    "--supply 888.8 --capacitance 888.8n --data-capacitance 777.7n --clock 1M --bits 1 --mode fast-plus 888.8",
+    "--supply 1.234m --capacitance 888.8n --data-capacitance 777.7n --clock 1 --bits 1 --mode fast 888.8M 1",
+]
+
 MEASURE = """
 const edges = element => {
   const box = element.getBoundingClientRect()
@@ -40,7 +49,8 @@ with open("page.html", "w", encoding="utf-8") as page:
     page.write("<!doctype html><meta charset='utf-8'><body>")
     for command in COMMANDS:
         arguments = [os.environ["PROGRAM"], "-o", "bus.svg", *command.split()]
-        subprocess.run(arguments, check=True, stdout=subprocess.DEVNULL)
+        done = subprocess.run(arguments, stdout=subprocess.PIPE)
+        assert done.returncode == (3 if "--mode" in command and b"  ok\n" not in done.stdout else 0)
         with open("bus.svg", encoding="utf-8") as picture:
             page.write(picture.read())
     page.write(f"<script>{MEASURE}</script>")

@@ -19,15 +19,15 @@ Bus = collections.namedtuple("Bus", "supply bits hertz setup clock_load data_loa
 Row = collections.namedtuple("Row", "resistance line rise slew high_after outcome", defaults=[""])
 
 
-def draw(bus, resistances):
+def draw(bus, resistances, options=()):
     """Returns the picture, and the rows of the table."""
     command = [
         os.environ["PROGRAM"], "-o", "bus.svg", "--supply", bus.supply, "--bits", bus.bits,
         "--clock", bus.hertz, "--setup", f"{bus.setup}n", "--capacitance", f"{bus.clock_load}p",
-        "--data-capacitance", f"{bus.data_load}p", *resistances,
+        "--data-capacitance", f"{bus.data_load}p", *options, *resistances,
     ]
     table = subprocess.run(list(map(str, command)), check=True, stdout=subprocess.PIPE).stdout.decode()
-    lines = [re.split("  +", line.strip()) for line in table.splitlines()[1:]]
+    lines = [re.split("  +", line.strip()) for line in table.split("\n\n")[0].splitlines()[1:]]
     return svg.read("bus.svg"), [Row("", *cells) if cells[0] == "data" else Row(*cells) for cells in lines]
 
 
@@ -350,16 +350,24 @@ def check_rows(rows, bus, ohms, verdicts):
         assert row.high_after == f"{math.ceil(time_constant * math.log(10 / 3))} ns"
 
 
-def check_heading(panel, rows):
-    """A heading repeats the table's words and figures, each for the right line."""
+def check_heading(panel, rows, result=None):
+    """A heading repeats the tables' words and figures, each for the right line."""
     edges = [f"rise {row.rise}, slew {row.slew}" for row in rows]
     if len(rows) == 2:
         edges = [f"SCL {edges[0]}", f"SDA {edges[1]}"]
-    name, summary = panel.all("text")
+    name, summary = panel.all("text", name="")
     assert (name.text, summary.text) == (rows[0].resistance, " · ".join([rows[0].outcome, *edges]))
     outcome = summary.one(name="outcome")
     assert outcome.text == rows[0].outcome
-    assert svg.hue(outcome.style["fill"]) == ("green" if outcome.text == "setup met" else "red")
+    if outcome.text == "setup met" and result not in (None, "ok"):
+        assert outcome.style["fill"] == panel.style["fill"] and svg.hue(panel.style["fill"]) != "green"
+    else:
+        assert svg.hue(outcome.style["fill"]) == ("green" if outcome.text == "setup met" else "red")
+
+    results = [(text.text, svg.hue(text.style["fill"])) for text in panel.all(name="result")]
+    assert results == ([(result, "green" if result == "ok" else "red")] if result else [])
+    if result:
+        check_stacked([panel.one("line"), panel.one(name="result"), summary])
 
 
 def check_header(page, bus):
@@ -458,3 +466,16 @@ for hertz, count in itertools.product([1, 7, 999, 100_000, 33_333_333, 250_000_0
     page, _ = draw(bus, [1000])
     check_page(page, count)
     check_header(page, bus)
+
+# A mode moves things down the page and adds each result, but the waveforms stay nominal.
+bus = Bus(3.3, "10110010", 400_000, 100, 200, 250)
+results = {100: "fails sink", 1300: "ok", 2200: "fails rise", 10_000: "fails rise, high, bits"}
+page, table = draw(bus, results, ["--mode", "fast", "--tolerance", "5"])
+check_page(page, len(bus.bits))
+check_header(page, bus)
+check_colors(page)
+check_stacked([*page.all("text"), page.all("g", name="")[0]])
+for index, (panel, (ohms, result)) in enumerate(zip(page.all(name="panel"), results.items(), strict=True)):
+    rows = table[2 * index : 2 * index + 2]
+    check_rows(rows, bus, ohms, check_slow_panel(page, panel, bus, ohms))
+    check_heading(panel, rows, result)
