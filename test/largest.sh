@@ -14,4 +14,10 @@ grep -q '130000 unclocked' out
 
 "$PROGRAM" --supply 1m --capacitance 1f --clock 250M --setup 0 --bits "$bits" -o bus.svg 1 > out
 grep -q 'setup met' out
+
+# Every E24 value has to be followed through the whole pattern three times, since each one fits.
+"$PROGRAM" --supply 1m --capacitance 1f --clock 1M --bits "$bits" -o bus.svg --mode fast-plus --tolerance 20 > out
+grep -q 'E24 values that fit: 10 Ω to 10 MΩ' out
+grep -q 'Suggested: 10 kΩ' out
+test "$(grep -c 'class="bit met"' bus.svg)" = 130000
 rm bus.svg

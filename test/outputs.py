@@ -50,3 +50,11 @@ if os.path.exists("/dev/full"):
     with open("/dev/full", "wb") as full:
         done = subprocess.run([*BUS, "-o", "/dev/stdout"], stdout=subprocess.PIPE, stderr=full)
     assert (done.returncode, done.stdout) == (1, picture)
+
+# With a mode, both tables and the advice keep together, even when no resistance is ok.
+checked = [*BUS, "--mode", "fast", "--sink", "0.5m"]
+saved = subprocess.run([*checked, "-o", "bus.svg"], capture_output=True)
+assert (saved.returncode, saved.stderr) == (3, b"")
+assert saved.stdout.startswith(table + b"\nPull-up") and saved.stdout.endswith(b"fit: none\n")
+done = subprocess.run([*checked, "-o", "/dev/stdout"], capture_output=True)
+assert (done.returncode, done.stdout, done.stderr) == (3, pathlib.Path("bus.svg").read_bytes(), saved.stdout)
