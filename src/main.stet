@@ -9,21 +9,36 @@ import ./report
 import ./review { Review }
 import ./timing { Trace }
 
-// Whether these are the bus that was asked for, and its trace for each resistance in turn.
-spec fn is_as_asked(given: Options, bus: Bus, traces: [Trace]) -> Bool {
-  identical(bus, given.bus())
-    and traces.size == given.resistances.size
-    and every index, trace in traces { identical(trace, Trace(bus, given.resistances[index].ohms)) }
+// Whether these are the bus that was asked for, its review if there's a mode, and its trace for
+// each resistance in turn. With a mode, those are the resistances that the review assessed.
+spec fn is_as_asked(given: Options, bus: Bus, traces: [Trace], review: Review?) -> Bool {
+  identical(bus, given.bus()) and match review {
+    none => given.mode is none
+      and traces.size == given.resistances.size
+      and every index, trace in traces {
+        identical(trace, Trace(bus, given.resistances[index].ohms))
+      }
+    some(found) => given.limits() is some(limits)
+      and identical(found, Review(bus, limits, given.pull_ups()))
+      and traces.size == found.assessments.size
+      and every index, trace in traces {
+        identical(trace, Trace(bus, found.assessments[index].resistance))
+      }
+  }
+}
+
+spec fn has_none_ok(review: Review?) -> Bool {
+  review is some(found) and every assessment in found.assessments { not assessment.is_ok() }
 }
 
 fn main() -> u8 {
-  // The picture and the table are made from the same results.
-  claim before picture.write(bus, traces, _, _) {
-    any cli.read<Options>(_, _, _, _, _) returned given { is_as_asked(given, bus, traces) }
+  // The picture and the tables are made from the same results.
+  claim before picture.write(bus, traces, review, _) {
+    any cli.read<Options>(_, _, _, _, _) returned given { is_as_asked(given, bus, traces, review) }
   }
 
-  claim before report.tables(bus, traces, _) {
-    any cli.read<Options>(_, _, _, _, _) returned given { is_as_asked(given, bus, traces) }
+  claim before report.tables(bus, traces, review) {
+    any cli.read<Options>(_, _, _, _, _) returned given { is_as_asked(given, bus, traces, review) }
   }
 
   claim cli.read.calls.size <= 1
@@ -35,6 +50,11 @@ fn main() -> u8 {
   }
 
   claim if result is 0 | 3 { picture.write returned _ and print_table returned _ }
+
+  // The exit code goes by the same results as the tables.
+  claim if result is 0 | 3 {
+    every report.tables(_, _, review) returned _ { (result == 3) == has_none_ok(review) }
+  }
 
   // There's no other way to print, apart from the help and the reports of errors.
   claim never uses Stdout except [io.save_or_print, print_table, cli.read, cli.report]

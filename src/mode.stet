@@ -5,11 +5,11 @@ import ./rise { NominalOhms, Ohms }
 pub type Amperes = F64 where 0.5e-3 <= it <= 1.0
 pub type Percent = F64 where 0.0 <= it <= 20.0
 
-// The times are in nanoseconds.
-pub table Mode | label: Str  | fastest_clock: Hertz | longest_rise: Int | shortest_high: Int {
-  standard     | "standard"  | 100_000              | 1000              | 4000
-  fast         | "fast"      | 400_000              | 300               | 600
-  fast_plus    | "fast-plus" | 1_000_000            | 120               | 260
+// The rise is in seconds. The high time is in nanoseconds, since it runs from sample to sample.
+pub table Mode | label: Str  | fastest_clock: Hertz | longest_rise: F64 | shortest_high: Int {
+  standard     | "standard"  | 100_000              | 1000e-9           | 4000
+  fast         | "fast"      | 400_000              | 300e-9            | 600
+  fast_plus    | "fast-plus" | 1_000_000            | 120e-9            | 260
 }
 
 // Returns the most that one of the mode's drivers has to sink.
@@ -21,8 +21,6 @@ pub fn Mode.usual_sink(self, supply: Volts) -> Amperes {
 }
 
 pub data Limits { mode: Mode, sink: Amperes, tolerance: Percent }
-
-pub fn Limits.rise_seconds(self) -> F64 { F64(@mode.longest_rise) / 1e9 }
 
 // The two ends of a resistor's tolerance.
 pub fn Limits.bottom(self, nominal: NominalOhms) -> Ohms { nominal * (1.0 - @tolerance / 100.0) }

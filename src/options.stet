@@ -52,7 +52,12 @@ pub fn Options.bus(self) -> Bus {
   }
 }
 
-pub fn Options.pull_ups(self) -> List<NominalOhms> { @resistances.map(each => each.ohms) }
+pub fn Options.pull_ups(self) -> List<NominalOhms> {
+  claim result.size == @resistances.size
+  claim every index, each in @resistances { result[index] == each.ohms }
+
+  @resistances.map(each => each.ohms)
+}
 
 // Returns none if there's no mode.
 pub fn Options.limits(self) -> Limits? {

@@ -82,7 +82,7 @@ fn header(bus: Bus, review: Review?) -> Html {
 
 fn mode_line(review: Review) -> Html {
   limits = review.limits
-  rise = units.show(limits.rise_seconds(), :second)
+  rise = units.show(limits.mode.longest_rise, :second)
   sink = units.show(limits.sink, :ampere)
   suggestion = if review.suggestion() is some(value) {
     "suggested {units.show(value, :ohm)}"

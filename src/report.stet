@@ -62,7 +62,7 @@ fn limits_table(review: Review) -> Text {
   limits = review.limits
   var rows: List<List<Text>> = [
     ["Pull-up", "Rise", "Clock high", "Sink", "Result"],
-    ["limit"] + figures(limits.rise_seconds(), limits.mode.shortest_high, limits.sink),
+    ["limit"] + figures(limits.mode.longest_rise, limits.mode.shortest_high, limits.sink),
   ]
   for each in review.assessments {
     resistance = units.show(each.resistance, :ohm)
