@@ -1,7 +1,8 @@
 # pullup
 
 Shows whether the clock and data edges of a two-wire open-drain bus rise fast enough. For each
-candidate pull-up, it draws both waveforms in an SVG, and prints the rise time and the slew rate.
+candidate pull-up, it draws both waveforms in an SVG, and prints the rise time and the slew rate. Given an
+I²C mode, it also checks each pull-up against that mode's limits, and suggests one.
 
 Build it with `stet build`, which writes tmp/main.
 
@@ -25,7 +26,7 @@ A value may have a prefix and a unit, as in `4700`, `4.7k`, `4k7` or `200pF`.
 
 | Option | Meaning |
 |-|-|
-| `RESISTANCE...` | The pull-ups to compare, from 1 Ω to 1 GΩ |
+| `RESISTANCE...` | The pull-ups to compare, from 1 Ω to 1 GΩ. Optional with `--mode` |
 | `--supply` | The supply voltage, from 1 mV to 1 kV |
 | `--capacitance` | The load on each line, from 1 fF to 1 µF |
 | `--clock` | The clock rate, in whole hertz up to 250 MHz |
@@ -33,11 +34,16 @@ A value may have a prefix and a unit, as in `4700`, `4.7k`, `4k7` or `200pF`.
 | `-o`, `--out` | The SVG file to write or replace |
 | `--data-capacitance` | Optional. A different load for the data line |
 | `--setup` | Optional. The setup window, in whole nanoseconds up to 1 s, as in `250n`. The default is I²C's: 250 ns up to 100 kHz, 100 ns up to 400 kHz, 50 ns up to 1 MHz, and 10 ns above that |
+| `--mode` | Optional. The I²C mode to check against: `standard`, `fast` or `fast-plus` |
+| `--sink` | Optional, and only with `--mode`. Replaces the mode's sink limit, from 0.5 mA to 1 A, as in `6m` |
+| `--tolerance` | Optional, and only with `--mode`. The resistor's tolerance, from 0 (the default) to 20 percent, as in `5` or `0.1%` |
 
-If the picture goes to standard output's own pipe or file, as with `-o /dev/stdout`, the table goes
-to standard error instead.
+If the picture goes to standard output's own pipe or file, as with `-o /dev/stdout`, all that it prints
+goes to standard error instead.
 
-It exits with 0 even if bits are bad, with 1 if it can't write, and with 2 for a wrong argument.
+It exits with 1 if it can't write, and with 2 for a wrong argument. With `--mode`, it exits with 3 if
+none of the resistances in its table is ok, after writing everything. Otherwise it exits with 0, even
+if bits are bad.
 
 ## Reading the results
 A line is high at 70% of supply or more, and low at 30% or less. The slew rate is the mean slope
@@ -54,9 +60,48 @@ ends where the clock gets high. Each bit has one of four verdicts:
 | misread | The data is steady for the whole window, but at the wrong level |
 | unclocked | The clock is pulled down again before it gets high |
 
-"Setup met" judges only that. Compare the rise time with your bus's own limit, such as I²C's 300 ns
-at 400 kHz. Lines are taken to fall at once, so it can't tell you that a pull-up is too strong for
-its driver. NOTES.md has the rest of the model.
+"Setup met" judges only that. To find out whether a pull-up is too slow for I²C, or too strong for its
+driver, give a mode. NOTES.md has the rest of the model.
+
+## Checking against I²C's limits
+    $ tmp/main --supply 3.3 --capacitance 200p --clock 400k --bits 1011_0010 -o bus.svg --mode fast 1k 4k7
+    Pull-up  Line  Rise 30-70%   Slew rate  High after  Bits
+       1 kΩ  both     169.5 ns  7.789 V/µs      241 ns  setup met
+     4.7 kΩ  both     796.5 ns  1.657 V/µs     1132 ns  setup met
+
+    Pull-up      Rise  Clock high    Sink  Result
+      limit    300 ns      600 ns    3 mA
+       1 kΩ  169.5 ns     1009 ns  2.9 mA  ok
+     4.7 kΩ  796.5 ns      118 ns  617 µA  fails rise, high
+
+    E24 values that fit: 1 kΩ to 1.6 kΩ
+    Suggested: 1.3 kΩ
+
+| Mode | Clock up to | Rise at most | Clock high at least | Sink at most |
+|-|-|-|-|-|
+| `standard` | 100 kHz | 1000 ns | 4000 ns | 3 mA |
+| `fast` | 400 kHz | 300 ns | 600 ns | 3 mA |
+| `fast-plus` | 1 MHz | 120 ns | 260 ns | 20 mA |
+
+At a supply of 2 V or less, 3 mA becomes 2 mA. A clock that's too fast for the mode is a wrong
+argument. A resistance is ok if it passes these four checks. I²C's other limits, such as the clock's
+low time, aren't checked.
+
+| Check | What it looks at | Where in the tolerance |
+|-|-|-|
+| rise | The slower line's time from 30% to 70% | The top |
+| high | The shortest time from the clock's crossing until it's pulled down, or 0 if a bit is unclocked | The top |
+| sink | (supply − low) / R, where low is the lesser of 0.4 V and 20% of supply | The bottom |
+| bits | Whether every bit is met | The nominal value and both ends |
+
+A figure at its limit passes, and so does a current within a billionth of it. The first table and the
+waveforms are for the nominal values. The picture names the mode, its limits, the tolerance and the
+suggestion at the top, and each panel's heading has its result.
+
+The values that fit are all the E24 values from 10 Ω to 10 MΩ that are ok, in runs of neighbors. The
+suggestion is the middle one by count, or the larger of two middles. If you give no resistances, it
+shows the suggestion. If nothing fits either, it shows the smallest of those E24 values that passes
+sink, so that you can see what stands in the way.
 
 ## What's proved, and what's tested
 These are proved for every bus and resistance, in any run that doesn't panic:
@@ -74,9 +119,18 @@ These are proved for every bus and resistance, in any run that doesn't panic:
 - That agrees with a timing budget (src/budget.stet). A resistance passes exactly when each clock
   pulse gets high before it ends, and each change of the data is over at least a setup time before
   its bit's clock gets high.
-- The picture and the table are made from the same results, one for each resistance in the order
-  given. The table is printed whole, and only once the picture is saved. A run that ends with 0 has
-  done both, unless it only printed the help.
+- With a mode, the three figures are as defined above, the rise to 12 digits. Each check fails exactly
+  when its figure is past its limit, or for bits, when one isn't met. A resistance is ok exactly when
+  none fails. The limits on rise and high time are written out again in the claims.
+- If a resistance is ok, no resistor within its tolerance draws more than the sink limit or makes
+  either line rise too slowly, to within a hundred-millionth of the limit.
+- A value in the program's E24 list is found to fit exactly when it would be ok if it were given, and
+  no other value is. There's a suggestion exactly when some value fits, and it's one of those. It's
+  the one that's shown if no resistance was given.
+- The picture and the tables are made from the same results, one for each resistance in the order
+  given. The tables are printed whole, and only once the picture is saved. A run that ends with 0 or 3
+  has done both, unless it only printed the help. It's 3 exactly when there's a mode and none of
+  those results is ok.
 - The time axis has at least one label, gives each one 7 pixels a character, and keeps them 16 pixels
   apart. It keeps them apart by checking each spacing that it tries.
 
@@ -84,7 +138,10 @@ Sample times are whole nanoseconds by their type.
 
 The proofs start once the options have been turned into a bus, and stop before anything is drawn or
 put into words. So these are only tested:
-- Reading the options, and their defaults.
+- Reading the options, and their defaults, including each mode's sink limit and fastest clock.
+- That the E24 list is right, that the suggestion is the middle value, how the runs are listed, the
+  order of the failed checks, and which value is shown when nothing fits. test/modes.py compares
+  these, the table of checks, the picture's results and the exit code with a model of its own.
 - Which stream the table goes to, and that it never ends up in the picture.
 - That the curve 1 − e^(−t/RC) crosses 30% and 70% at those times, and that what's drawn stays close
   to it.
@@ -95,7 +152,7 @@ put into words. So these are only tested:
   measures the file in page coordinates: to the nanosecond for fast clocks, and to about 0.01 pixel
   for those from 1 Hz to 400 kHz.
 - That no text overlaps or is cut off in a real font. test/labels.py has Chromium lay out a few
-  crowded pictures, and is skipped if there's no Chromium. Both scripts need python3.
+  crowded pictures, and is skipped if there's no Chromium. The scripts need python3.
 
 The range of each input is checked as it's read. Arithmetic and indexes that aren't proved safe are
 checked at run time.
