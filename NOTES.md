@@ -1,7 +1,12 @@
 # Notes
 
 ## Open questions about the spec
-There are none.
+1. What should a `--tick` that's too fine for its labels do? The ticket asks for a label at every
+   multiple of the step, but labels must never overlap (rule 5). At 400 kHz with eight bits, `500n`
+   leaves 24 pixels for a label that takes 49. For now rule 5 wins, for just those steps: the ticks
+   stay, and only some are labelled. A wider picture would be the other way.
+2. What if there's no room for the ticks either? `1n` at 1 Hz asks for over a billion in 1,000 pixels.
+   For now, ticks that would be under 2 pixels apart, and so run together, are thinned out too.
 
 ## Rules that must always hold
 1. A line is high only once it has reached 70% of supply, and low only at or below 30%. Anything in
@@ -17,6 +22,9 @@ There are none.
    and bits. The tables, the picture and the exit code agree on that.
 8. An E24 value from 10 Ω to 10 MΩ is offered exactly when it would be ok if it were given. The
    suggestion is always one of those.
+9. With `--tick`, every tick stands at a multiple of that step. A label always gives its tick's time
+   exactly.
+10. The step changes no figure, verdict or suggestion.
 
 ## Other rules
 - A released line rises from 0 V as 1 − e^(−t/RC). A line that's pulled down is at 0 V at once.
@@ -47,6 +55,10 @@ There are none.
 - `--tolerance` takes no prefix such as `m`. The picture gives it to four digits, or as "under 0.0001%".
 - Output that can't be written gives exit code 1, even if no resistance is ok.
 - A pattern of more than ten bits makes the picture wider, by 100 pixels for each bit.
+- With `--tick`, every tick is labelled if that leaves at least a pixel between labels. If not, every
+  2nd, 5th, 10th, 20th or so on is: the first of those that leaves 16 pixels. The other ticks are shorter.
+- Ticks that would be under 2 pixels apart are thinned out by the same series, until they aren't.
+- However they're thinned out, the labels' unit and decimal place go by the step that was given.
 - The picture is saved whole or not at all, but a run that's killed can leave a hidden file beside it.
 - A value whose prefix stands for the point can't have a unit after it, so `4k7Ω` is refused.
 - The table is printed only once the picture is saved.
