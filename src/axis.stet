@@ -75,8 +75,8 @@ fn ticks_every(step: Int, duration: Int, width: Int) -> List<Tick>? {
 fn label_for(time: Int, step: Int) -> Text {
   if time == 0 { return "0" }
   for (size, symbol) in [(1_000_000_000, "s"), (1_000_000, "ms"), (1000, "µs")] {
-    if step >= size { return "{time / size} {symbol}" }
-    if step >= size / 10 { return "{time / size}.{time % size / (size / 10)} {symbol}" }
+    if step % size == 0 { return "{time / size} {symbol}" }
+    if step % (size / 10) == 0 { return "{time / size}.{time % size / (size / 10)} {symbol}" }
   }
 
   "{time} ns"
