@@ -7,13 +7,21 @@ const label_gap = 16
 // Ticks any closer than this look crowded, however short their labels are.
 const least_spacing = 56
 
+// A step that the user chose is followed more closely: until its labels would touch, or until its
+// ticks, which are a pixel wide, would run together.
+const least_label_gap = 1
+const least_tick_spacing = 2
+
+// In nanoseconds.
+pub type Step = Int where 1 <= it <= 1_000_000_000
+
 // The label takes up `left..left + width`.
 pub data Tick { time: Int, label: Text, left: Int, width: Int }
 
-// The gap is written out again here, so that a slip in `label_gap` can't change the claim too.
-spec fn are_apart(ticks: [Tick]) -> Bool {
+// The axis's claims write their gaps out again, so that a slip in a constant can't change them too.
+spec fn are_apart(ticks: [Tick], gap: Int) -> Bool {
   every j in 0..ticks.size {
-    every i in 0..j { ticks[i].left + ticks[i].width + 16 <= ticks[j].left }
+    every i in 0..j { ticks[i].left + ticks[i].width + gap <= ticks[j].left }
   }
 }
 
@@ -26,22 +34,59 @@ pub type Axis {
   pub readonly duration: Int,
   pub readonly width: Int,
   pub readonly ticks: List<Tick>,
+  pub readonly bare_ticks: List<Int>,  // the times of the ticks that have no room for a label
 }
-  claim are_apart(@ticks)
+  claim are_apart(@ticks, 1)
   claim have_room(@ticks)
 
 // Uses the smallest step of 1, 2 or 5 times a power of ten whose labels fit. A step that's longer
 // than the axis always does, since it has only the tick at 0.
 pub fn Axis.new(duration: Int, width: Int) -> Axis {
   require duration > 0, width > 0
+  claim are_apart(result.ticks, 16)
 
   var power = 1
   loop {
     for step in [power, 2 * power, 5 * power] {
       if scale(step, duration, width) < F64(least_spacing) { continue }
-      if ticks_every(step, duration, width) is some(ticks) {
-        return Axis { duration, width, ticks }
+      if ticks_every(step, step, label_gap, duration, width) is some(ticks) {
+        return Axis { duration, width, ticks, bare_ticks: [] }
       }
+    }
+
+    power *= 10
+  }
+}
+
+// Has a labelled tick at every multiple of `step` if there's room. If not, it labels only every
+// 2nd, 5th, 10th, 20th or so on.
+pub fn Axis.with_step(duration: Int, width: Int, step: Step) -> Axis {
+  require duration > 0, width > 0
+
+  if ticks_every(step, step, least_label_gap, duration, width) is some(ticks) {
+    return Axis { duration, width, ticks, bare_ticks: [] }
+  }
+
+  tick_step = visible_multiple(step, duration, width)
+  var power = tick_step
+  loop {
+    for label_step in [power, 2 * power, 5 * power] {
+      ticks = ticks_every(label_step, step, label_gap, duration, width) else continue
+      times = List.filled_by(duration / tick_step + 1, count => count * tick_step)
+      bare_ticks = times.filter(time => time % label_step != 0)
+      return Axis { duration, width, ticks, bare_ticks }
+    }
+
+    power *= 10
+  }
+}
+
+// Returns the least of 1, 2, 5, 10, 20 and so on times `step` whose ticks can be told apart.
+fn visible_multiple(step: Step, duration: Int, width: Int) -> Int {
+  var power: Int = step
+  loop {
+    for multiple in [power, 2 * power, 5 * power] {
+      if scale(multiple, duration, width) >= F64(least_tick_spacing) { return multiple }
     }
 
     power *= 10
@@ -52,19 +97,20 @@ pub fn Axis.x(self, time: Int) -> F64 { scale(time, @duration, @width) }
 
 fn scale(time: Int, duration: Int, width: Int) -> F64 { F64(time) * F64(width) / F64(duration) }
 
-// Returns none if two labels would be too close.
-fn ticks_every(step: Int, duration: Int, width: Int) -> List<Tick>? {
-  claim if result is some(ticks) { are_apart(ticks) }
-  claim if result is some(ticks) and duration > 0 and step > 0 { have_room(ticks) }
+// `interval` is a multiple of `step`, which sets the labels' unit. Returns none if two labels would
+// be less than `gap` apart.
+fn ticks_every(interval: Int, step: Int, gap: Size, duration: Int, width: Int) -> List<Tick>? {
+  claim if result is some(ticks) { are_apart(ticks, gap) }
+  claim if result is some(ticks) and duration > 0 and interval > 0 { have_room(ticks) }
 
   var ticks = List<Tick>()
-  for count in 0..=duration / step {
-    time = count * step
+  for count in 0..=duration / interval {
+    time = count * interval
     label = label_for(time, step)
     label_width = label.char_count() * char_width
     middle = scale(time, duration, width).round().to_int() else panic("a tick is on the axis")
     left = middle - label_width / 2
-    if ticks.last() is some(last) and left < last.left + last.width + label_gap { return none }
+    if ticks.last() is some(last) and left < last.left + last.width + gap { return none }
     ticks.push(Tick { time, label, left, width: label_width })
   }
 

@@ -44,3 +44,51 @@ test "a label's unit is the largest in which the step needs at most one decimal 
     expect [0, 1, 2].map(count => label_for(count * step, step)) == ["0", first, second]
   }
 }
+
+fn labels_with_step(duration: Int, step: Step) -> Text {
+  Axis.with_step(duration, 1000, step).ticks.map(tick => tick.label).join(", ")
+}
+
+test "a chosen step has a label at each multiple, up to and including the axis's end" {
+  expect labels_with_step(7500, 2500) == "0, 2.5 µs, 5.0 µs, 7.5 µs"
+  expect labels_with_step(7499, 2500) == "0, 2.5 µs, 5.0 µs"
+  expect labels_with_step(2499, 2500) == "0"
+}
+
+test "labels are left out only once they would touch" {
+  // From "10 ns" on, a label is 35 pixels wide.
+  apart = Axis.with_step(20, 20 * 36, 1)
+  expect apart.ticks.size == 21 and apart.bare_ticks == []
+  touching = Axis.with_step(20, 20 * 35, 1)
+  expect touching.ticks.map(tick => tick.time) == List.filled_by(11, count => 2 * count)
+  expect touching.bare_ticks == List.filled_by(10, count => 2 * count + 1)
+}
+
+test "labels that are thinned out keep the step's unit" {
+  expect labels_with_step(11_250, 250)
+    == "0, 1250 ns, 2500 ns, 3750 ns, 5000 ns, 6250 ns, " + "7500 ns, 8750 ns, 10000 ns, 11250 ns"
+  expect labels_with_step(4500, 100)
+    == "0, 0.5 µs, 1.0 µs, 1.5 µs, 2.0 µs, 2.5 µs, 3.0 µs, 3.5 µs, 4.0 µs, 4.5 µs"
+}
+
+test "ticks are left out only once they would run together" {
+  expect Axis.with_step(1500, 1000, 3).bare_ticks[..3] == [3, 6, 9]
+  expect Axis.with_step(1501, 1000, 3).bare_ticks[..3] == [6, 12, 18]
+  expect Axis.with_step(1_500_000_000, 1000, 1).bare_ticks[..2] == [5_000_000, 10_000_000]
+}
+
+test "any step gives even ticks at its multiples, and exact labels" (length: u32, size: u32) {
+  duration = Int(length) * each(1, 1000) + 1
+  step = Step.of(Int(size) % each(30, 10_000_000) * each(1, 100) + each(1, 100))
+    else panic("it's in range")
+  axis = Axis.with_step(duration, 1000, step)
+  for tick in axis.ticks {
+    expect units.parse_whole(tick.label, :second, scale: 9) == tick.time
+    expect (F64(tick.left) + F64(tick.width) / 2.0 - axis.x(tick.time)).abs() <= 1.0
+  }
+
+  times = (axis.ticks.map(tick => tick.time) + axis.bare_ticks).sorted()
+  interval = if step * 1000 >= 2 * duration { Int(step) } else { times[1] }
+  expect interval % step == 0 and interval * 1000 >= 2 * duration
+  expect times == List.filled_by(duration / interval + 1, count => count * interval)
+}
