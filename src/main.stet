@@ -2,6 +2,7 @@
 import cli
 import io
 import unix { Stderr }
+import ./axis { Step }
 import ./bus { Bus }
 import ./options { Options }
 import ./picture
@@ -33,7 +34,7 @@ spec fn has_none_ok(review: Review?) -> Bool {
 
 fn main() -> u8 {
   // The picture and the tables are made from the same results.
-  claim before picture.write(bus, traces, review, _) {
+  claim before picture.write(bus, traces, review, _, _) {
     any cli.read<Options>(_, _, _, _, _) returned given { is_as_asked(given, bus, traces, review) }
   }
 
@@ -65,7 +66,8 @@ fn main() -> u8 {
   review = given.limits().map(limits => Review(bus, limits, given.pull_ups()))
   resistances = review?.resistances() else given.pull_ups()
   traces = resistances.map(resistance => Trace(bus, resistance))
-  free_stream = save_picture(given.out.path(), bus, traces, review) catch e {
+  step = given.tick?.nanoseconds
+  free_stream = save_picture(given.out.path(), bus, traces, review, step) catch e {
     return io.report(1, "pullup: can't save the picture: {e}")
   }
 
@@ -80,10 +82,10 @@ type Stream = stdout | stderr
 
 // Returns the stream that's left for the table. If `out` is the file or pipe that standard output
 // goes to, a table there would spoil the picture. A terminal or /dev/null keeps nothing to spoil.
-fn save_picture(out: Path, bus: Bus, traces: [Trace], review: Review?) -> Stream {
+fn save_picture(out: Path, bus: Bus, traces: [Trace], review: Review?, step: Step?) -> Stream {
   // This is asked first, since a save replaces the file.
   takes_stdout = io.stat(out)?.kind != :char_device and io.is_same_file(out, "/dev/stdout")
-  io.save_or_print(out, add => picture.write(bus, traces, review, add))
+  io.save_or_print(out, add => picture.write(bus, traces, review, step, add))
   if takes_stdout { :stderr } else { :stdout }
 }
 

@@ -407,3 +407,112 @@ test "the picture names the mode, its limits, the tolerance and the suggestion" 
       and other.contains(">no E24 value fits<")
   })
 }
+
+// Returns the labels on each panel's time axis.
+fn tick_labels() -> List<Text> {
+  svg = read_file("bus.svg") else panic("there's no picture")
+  svg.split_text(`class="ticks"`).list()[1..].map(axis => {
+    axis.split_text(`"spacingAndGlyphs">`).list()[1..].map(rest => rest.cut('<').0).join(", ")
+  })
+}
+
+test "each panel has a label at every multiple of the step" with scenarios {
+  with_tool(() => {
+    expect run_command("--tick {each("2.5u", "2u5", "2500ns")} {fast_bus} 1000 4700 10000")
+      == CommandResult {
+        stdout: """
+          Pull-up  Line  Rise 30-70%    Slew rate  High after  Bits
+             1 kΩ  both     169.5 ns   7.789 V/µs      241 ns  setup met
+           4.7 kΩ  both     796.5 ns   1.657 V/µs     1132 ns  setup met
+            10 kΩ  both     1.695 µs  0.7789 V/µs     2408 ns  8 unclocked
+
+          """,
+      }
+
+    labels = "0, 2.5 µs, 5.0 µs, 7.5 µs, 10.0 µs, 12.5 µs, 15.0 µs, 17.5 µs, 20.0 µs"
+    expect tick_labels() == List.filled(3, labels.text())
+  })
+}
+
+test "a step that needs two decimal places is labelled in a smaller unit" with scenarios {
+  with_tool(() => {
+    bus = "{fast_bus} --capacitance 100p --data-capacitance 400p --bits 1011"
+    expect run_command("--tick 1250ns {bus} 1000 2200") == CommandResult {
+      stdout: """
+        Pull-up  Line   Rise 30-70%   Slew rate  High after  Bits
+           1 kΩ  clock     84.73 ns  15.58 V/µs      121 ns  setup met
+                 data      338.9 ns  3.895 V/µs      482 ns
+         2.2 kΩ  clock     186.4 ns  7.081 V/µs      265 ns  2 violated
+                 data      745.6 ns   1.77 V/µs     1060 ns
+
+        """,
+    }
+
+    labels = "0, 1250 ns, 2500 ns, 3750 ns, 5000 ns, 6250 ns, 7500 ns, 8750 ns, 10000 ns, 11250 ns"
+    expect tick_labels() == [labels, labels]
+  })
+}
+
+test "a step works with a mode" with scenarios {
+  with_tool(() => {
+    expect run_command("--tick 3u {fast_bus} --bits 1011 --mode fast --tolerance 5")
+      == CommandResult {
+        stdout: """
+          Pull-up  Line  Rise 30-70%   Slew rate  High after  Bits
+           1.3 kΩ  both     220.3 ns  5.992 V/µs      314 ns  setup met
+
+          Pull-up      Rise  Clock high      Sink  Result
+            limit    300 ns      600 ns      3 mA
+           1.3 kΩ  231.3 ns      921 ns  2.348 mA  ok
+
+          E24 values that fit: 1.1 kΩ to 1.6 kΩ
+          Suggested: 1.3 kΩ
+
+          """,
+      }
+
+    expect tick_labels() == ["0, 3 µs, 6 µs, 9 µs"]
+  })
+}
+
+test "a step that's longer than the axis leaves only the tick at 0" with scenarios {
+  with_tool(() => {
+    expect run_command("--tick 1 {fast_bus} --bits 1011 --mode fast 4700") == CommandResult {
+      exit_code: 3,
+      stdout: """
+        Pull-up  Line  Rise 30-70%   Slew rate  High after  Bits
+         4.7 kΩ  both     796.5 ns  1.657 V/µs     1132 ns  setup met
+
+        Pull-up      Rise  Clock high    Sink  Result
+          limit    300 ns      600 ns    3 mA
+         4.7 kΩ  796.5 ns      118 ns  617 µA  fails rise, high
+
+        E24 values that fit: 1 kΩ to 1.6 kΩ
+        Suggested: 1.3 kΩ
+
+        """,
+    }
+
+    expect tick_labels() == ["0"]
+  })
+}
+
+test "a step is a whole number of nanoseconds from 1 ns to 1 s" with scenarios {
+  with_tool(() => {
+    command = "{fast_bus} --bits 1011 1000 --tick"
+    for step in ["0", "2500.5n", "1.000000001", "1.00000000000000000001", "999p", "-1u", "1uF"] {
+      expect run_command("{command} {step}") == CommandResult {
+        exit_code: 2,
+        stderr: "pullup: --tick must be a whole number of nanoseconds from 1 ns to 1 s, "
+          + "such as 2.5u (see --help)\n",
+      }
+    }
+
+    expect read_file("bus.svg") is none
+    for step in ["1n", "1000p", "0.999999999", "1s", "01.00000000000000000000"] {
+      expect run_command("{command} {step}").exit_code == 0
+    }
+
+    expect run_command("--help").stdout.contains("  --tick SECONDS ")
+  })
+}

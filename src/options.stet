@@ -1,5 +1,6 @@
 // The command line. Each quantity's range is checked here, as it's read.
 import cli
+import ./axis { Step }
 import ./bus { Bus, Hertz, Setup, Volts, usual_setup }
 import ./mode { Amperes, Limits, Mode, Percent }
 import ./rise { Farads, NominalOhms }
@@ -19,6 +20,8 @@ pub data Options {
   mode: Mode?,  // check each pull-up against this I²C mode's limits
   sink: SinkLimit?,  // the most that a driver can sink, such as 6m (default: the mode's)
   tolerance: Tolerance?,  // the resistors' tolerance, such as 5 (default: 0)
+  // the time between ticks, such as 2.5u (default: a round one); thinned out if crowded
+  tick: TickStep?,
 }
   where mode is not none or sink is none, "--sink needs --mode",
     mode is not none or tolerance is none, "--tolerance needs --mode",
@@ -39,6 +42,7 @@ pub Options is cli.Cli {
   mode as "--mode"
   sink as "--sink AMPERES"
   tolerance as "--tolerance PERCENT"
+  tick as "--tick SECONDS"
 }
 
 pub fn Options.bus(self) -> Bus {
@@ -131,6 +135,22 @@ pub SetupTime is FromText {
 
   fn read(text: Str) -> SetupTime? {
     SetupTime { nanoseconds: try Setup.of(try units.parse_whole(text, :second, scale: 9)) }
+  }
+}
+
+pub data TickStep { nanoseconds: Step }
+
+pub TickStep is Shown {
+  fn text(self) -> Text { "{@nanoseconds} ns" }
+}
+
+pub TickStep is FromText {
+  misfit = "must be a whole number of nanoseconds from 1 ns to 1 s, such as 2.5u"
+
+  fn read(text: Str) -> TickStep? {
+    // No step has more digits than this, and a float would round a far-off fraction away.
+    if units.significant_digits(text) > 9 { return none }
+    TickStep { nanoseconds: try Step.of(try units.parse_whole(text, :second, scale: 9)) }
   }
 }
 

@@ -1,6 +1,6 @@
 // Lays out the SVG: a title, and then a panel for each resistance. Distances are in pixels.
 import markup
-import ./axis { Axis }
+import ./axis { Axis, Step }
 import ./bus { Bus }
 import ./checks { Assessment }
 import ./lane { pixels }
@@ -31,13 +31,17 @@ const axis_top = cell_top + cell_height + 6
 const panel_height = axis_top + 40
 
 // A long pattern makes the picture wider, so that its bits stay readable.
-fn time_axis(bus: Bus) -> Axis {
-  Axis(bus.duration(), max(least_plot_width, bus.bits.size * least_bit_width))
+fn time_axis(bus: Bus, step: Step?) -> Axis {
+  width = max(least_plot_width, bus.bits.size * least_bit_width)
+  match step {
+    none => Axis(bus.duration(), width)
+    some(chosen) => Axis.with_step(bus.duration(), width, chosen)
+  }
 }
 
 // Passes the file to `add` a panel at a time.
-pub fn write<E>(bus: Bus, traces: [Trace], review: Review?, add: fn([u8]) fails E) {
-  axis = time_axis(bus)
+pub fn write<E>(bus: Bus, traces: [Trace], review: Review?, step: Step?, add: fn([u8]) fails E) {
+  axis = time_axis(bus, step)
   width = left_margin + axis.width + right_margin
   added = if review is none { 0 } else { line_height }
   height = header_height + added + traces.size * (added + panel_height)
@@ -222,6 +226,12 @@ fn ticks(axis: Axis) -> Html {
       <line x1="{x}" x2="{x}" y2="5" stroke="{color}"/><text x="{tick.left}" y="19" textLength="{tick.width}" lengthAdjust="spacingAndGlyphs">{tick.label}</text>
 
       """)
+  }
+
+  // These are shorter, so that it's clear which tick a label belongs to.
+  for time in axis.bare_ticks {
+    x = pixels(axis.x(time))
+    marks.push("<line x1=\"{x}\" x2=\"{x}\" y2=\"3\" stroke=\"{color}\"/>\n")
   }
 
   """

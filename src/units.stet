@@ -46,6 +46,11 @@ pub fn parse_whole(text: Str, unit: Unit, scale: Int = 0) -> Int? {
   if value == value.floor() { value.to_int() } else { none }
 }
 
+// Counts the digits from the first to the last that isn't 0.
+pub fn significant_digits(text: Str) -> Size {
+  text.bytes.filter(byte => byte.is_digit()).trim_chars("0").size
+}
+
 // Reads a plain number, which may have a percent sign.
 pub fn parse_percent(text: Str) -> F64? {
   number_end = text.skip(0, digits_and_point)
