@@ -1,0 +1,90 @@
+#!/usr/bin/env python3
+"""Compares the time axis for each --tick with a model, and checks that nothing else changes."""
+import collections
+import itertools
+import math
+import os
+import random
+import re
+import subprocess
+from fractions import Fraction
+
+import svg
+
+UNITS = {"s": 10**9, "ms": 10**6, "µs": 10**3, "ns": 1}
+
+
+def run(options):
+    """Returns all that a run gives, apart from its time axes."""
+    command = f"-o bus.svg --supply 3.3 --capacitance 200p {options}".split()
+    done = subprocess.run([os.environ["PROGRAM"], *command], capture_output=True)
+    assert done.returncode in (0, 3), done
+    with open("bus.svg", encoding="utf-8") as picture:
+        rest = re.sub('<g class="ticks".*?</g>', "", picture.read(), flags=re.DOTALL)
+    return done.returncode, done.stdout, done.stderr, rest
+
+
+def label(time, step):
+    unit, size = next((u, size) for u, size in UNITS.items() if Fraction(10 * step, size).denominator == 1)
+    places = 0 if Fraction(step, size).denominator == 1 else 1
+    text = f"{time / size:.{places}f}"
+    assert Fraction(text) * size == time
+    return f"{text} {unit}" if time else "0"
+
+
+def model(step, duration, width):
+    """Returns the time from one tick to the next, and from one label to the next."""
+
+    def series(first):
+        return (first * digit * 10**power for power in itertools.count() for digit in (1, 2, 5))
+
+    def edges(time):
+        size = 7 * len(label(time, step))
+        left = math.floor(Fraction(time * width, duration) + Fraction(1, 2)) - size // 2
+        return left, left + size
+
+    def fits(interval, gap):
+        pairs = itertools.pairwise(map(edges, range(0, duration + 1, interval)))
+        return all(right + gap <= left for (_, right), (left, _) in pairs)
+
+    if fits(step, gap=1):
+        return step, step
+    ticks = next(each for each in series(step) if each * width >= 2 * duration)
+    return ticks, next(each for each in series(ticks) if fits(each, gap=16))
+
+
+def check_axis(page, ticks, step, duration):
+    axis, *marks = [line.box() for line in ticks.all("line")]
+    width = round(axis.right - axis.left)
+    tick_step, label_step = model(step, duration, width)
+    times = range(0, duration + 1, tick_step)
+    labels = ticks.all("text")
+    assert [text.text for text in labels] == [label(time, step) for time in times if time % label_step == 0]
+
+    boxes = [text.box() for text in labels]
+    assert boxes[0].left >= 0 and boxes[-1].right <= page.box().right
+    assert all(box.right < next_box.left for box, next_box in itertools.pairwise(boxes))
+    for time, mark in zip(times, sorted(marks), strict=True):
+        assert mark.left == mark.right and abs(mark.left - axis.left - time * width / duration) <= 0.0051
+        assert (mark.top, mark.bottom - mark.top) == (axis.top, 3 if time % label_step else 5)
+        if time % label_step == 0:
+            box = boxes[time // label_step]
+            assert abs((box.left + box.right) / 2 - mark.left) <= 1.01
+    return "few ticks" if tick_step > step else "few labels" if label_step > step else "all"
+
+
+chance, seen = random.Random(1), collections.Counter()
+for hertz, count in itertools.product([1, 7, 100_000, 400_000, 33_333_333, 250_000_000], [1, 8, 37]):
+    mode = "--mode fast" if hertz <= 400_000 and count != 8 else ""
+    options = f"--clock {hertz} --bits {('10110' * 8)[:count]} {mode} 4k7 {chance.choice(['1k', '10k'])}"
+    duration = (2 * count + 1) * 10**9 // (2 * hertz)
+    steps = {1, 1000, 1250, 2500, 10**9 - 1, 10**9, duration, duration + 1}
+    steps |= {round(duration / 2 ** chance.uniform(0, 11)) for _ in range(8)}
+    steps |= {int(float(f"{duration / 2 ** chance.uniform(0, 7):.2g}")) for _ in range(8)}
+    plain = run(options)
+    for step in sorted(step for step in steps if 1 <= step <= 10**9):
+        assert run(f"{options} --tick {step}n") == plain, (options, step)
+        page = svg.read("bus.svg")
+        first, second = (panel.one(name="ticks") for panel in page.all(name="panel"))
+        seen.update(check_axis(page, ticks, step, duration) for ticks in [first, second])
+assert len(seen) == 3 and min(seen.values()) >= 50, seen
