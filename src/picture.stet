@@ -42,7 +42,10 @@ fn time_axis(bus: Bus, step: Step?) -> Axis {
 // Passes the file to `add` a panel at a time.
 pub fn write<E>(bus: Bus, traces: [Trace], review: Review?, step: Step?, add: fn([u8]) fails E) {
   axis = time_axis(bus, step)
-  width = left_margin + axis.width + right_margin
+
+  // The very longest labels can stick out past the margin.
+  last_tick = axis.ticks.last() else panic("there's always a tick at 0")
+  width = left_margin + max(axis.width + right_margin, last_tick.left + last_tick.width)
   added = if review is none { 0 } else { line_height }
   height = header_height + added + traces.size * (added + panel_height)
   opening: Html = """
