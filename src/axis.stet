@@ -30,6 +30,24 @@ spec fn have_room(ticks: [Tick]) -> Bool {
   ticks.size > 0 and every tick in ticks { tick.width >= tick.label.char_count() * 7 }
 }
 
+// `label` gives `time` exactly, in one of the four units.
+spec fn is_exact(label: Str, time: Int) -> Bool {
+  (time == 0 and label == "0")
+    or label == "{time} ns"
+    or is_exact_in(label, time, 1000, "µs")
+    or is_exact_in(label, time, 1_000_000, "ms")
+    or is_exact_in(label, time, 1_000_000_000, "s")
+}
+
+spec fn is_exact_in(label: Str, time: Int, size: Int, symbol: Str) -> Bool {
+  require size > 0
+
+  whole = time / size
+  tenths = time * 10 / size - whole * 10
+  (whole * size == time and label == "{whole} {symbol}")
+    or ((whole * 10 + tenths) * size == time * 10 and label == "{whole}.{tenths} {symbol}")
+}
+
 pub type Axis {
   pub readonly duration: Int,
   pub readonly width: Int,
@@ -38,6 +56,7 @@ pub type Axis {
 }
   claim are_apart(@ticks, 1)
   claim have_room(@ticks)
+  claim every tick in @ticks { is_exact(tick.label, tick.time) }
 
 // Uses the smallest step of 1, 2 or 5 times a power of ten whose labels fit. A step that's longer
 // than the axis always does, since it has only the tick at 0.
@@ -62,6 +81,8 @@ pub fn Axis.new(duration: Int, width: Int) -> Axis {
 // 2nd, 5th, 10th, 20th or so on.
 pub fn Axis.with_step(duration: Int, width: Int, step: Step) -> Axis {
   require duration > 0, width > 0
+  claim every tick in result.ticks { tick.time % step == 0 and 0 <= tick.time <= duration }
+  claim every time in result.bare_ticks { time % step == 0 and 0 <= time <= duration }
 
   if ticks_every(step, step, least_label_gap, duration, width) is some(ticks) {
     return Axis { duration, width, ticks, bare_ticks: [] }
@@ -70,6 +91,8 @@ pub fn Axis.with_step(duration: Int, width: Int, step: Step) -> Axis {
   tick_step = visible_multiple(step, duration, width)
   var power = tick_step
   loop {
+    invariant power > 0 and power % step == 0
+
     for label_step in [power, 2 * power, 5 * power] {
       ticks = ticks_every(label_step, step, label_gap, duration, width) else continue
       times = List.filled_by(duration / tick_step + 1, count => count * tick_step)
@@ -83,8 +106,12 @@ pub fn Axis.with_step(duration: Int, width: Int, step: Step) -> Axis {
 
 // Returns the least of 1, 2, 5, 10, 20 and so on times `step` whose ticks can be told apart.
 fn visible_multiple(step: Step, duration: Int, width: Int) -> Int {
+  claim result > 0 and result % step == 0
+
   var power: Int = step
   loop {
+    invariant power > 0 and power % step == 0
+
     for multiple in [power, 2 * power, 5 * power] {
       if scale(multiple, duration, width) >= F64(least_tick_spacing) { return multiple }
     }
@@ -97,11 +124,16 @@ pub fn Axis.x(self, time: Int) -> F64 { scale(time, @duration, @width) }
 
 fn scale(time: Int, duration: Int, width: Int) -> F64 { F64(time) * F64(width) / F64(duration) }
 
-// `interval` is a multiple of `step`, which sets the labels' unit. Returns none if two labels would
-// be less than `gap` apart.
+// `step` sets the labels' unit. Returns none if two labels would be less than `gap` apart.
 fn ticks_every(interval: Int, step: Int, gap: Size, duration: Int, width: Int) -> List<Tick>? {
+  require interval > 0, step > 0, interval % step == 0
   claim if result is some(ticks) { are_apart(ticks, gap) }
-  claim if result is some(ticks) and duration > 0 and interval > 0 { have_room(ticks) }
+  claim if result is some(ticks) and duration > 0 { have_room(ticks) }
+  claim if result is some(ticks) and duration > 0 {
+    every tick in ticks {
+      tick.time % step == 0 and 0 <= tick.time <= duration and is_exact(tick.label, tick.time)
+    }
+  }
 
   var ticks = List<Tick>()
   for count in 0..=duration / interval {
@@ -119,6 +151,9 @@ fn ticks_every(interval: Int, step: Int, gap: Size, duration: Int, width: Int) -
 
 // Writes the time exactly, in the largest unit in which the step needs at most one decimal place.
 fn label_for(time: Int, step: Int) -> Text {
+  require time >= 0, step > 0, time % step == 0
+  claim is_exact(result, time)
+
   if time == 0 { return "0" }
   for (size, symbol) in [(1_000_000_000, "s"), (1_000_000, "ms"), (1000, "µs")] {
     if step % size == 0 { return "{time / size} {symbol}" }

@@ -42,6 +42,11 @@ fn main() -> u8 {
     any cli.read<Options>(_, _, _, _, _) returned given { is_as_asked(given, bus, traces, review) }
   }
 
+  // The axis is laid out with the step that was given, or with none if none was.
+  claim before picture.write(_, _, _, step, _) {
+    any cli.read<Options>(_, _, _, _, _) returned given { step == given.tick?.nanoseconds }
+  }
+
   claim cli.read.calls.size <= 1
 
   // The table is printed only once the picture is saved, and 0 or 3 means that both were written.

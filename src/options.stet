@@ -73,6 +73,13 @@ pub fn Options.limits(self) -> Limits? {
   }
 }
 
+// All the figures, verdicts and suggestions are worked out from these three.
+pub proof fn step_changes_no_result(given: Options, tick: TickStep?) {
+  claim identical(Options { ..given, tick }.bus(), given.bus())
+  claim identical(Options { ..given, tick }.pull_ups(), given.pull_ups())
+  claim identical(Options { ..given, tick }.limits(), given.limits())
+}
+
 pub data Resistance { ohms: NominalOhms }
 
 pub Resistance is Shown {
