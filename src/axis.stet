@@ -58,6 +58,10 @@ pub type Axis {
   claim have_room(@ticks)
   claim every tick in @ticks { is_exact(tick.label, tick.time) }
 
+spec fn Axis.has_tick_at(self, time: Int) -> Bool {
+  @bare_ticks.has(time) or any tick in @ticks { tick.time == time }
+}
+
 // Uses the smallest step of 1, 2 or 5 times a power of ten whose labels fit. A step that's longer
 // than the axis always does, since it has only the tick at 0.
 pub fn Axis.new(duration: Int, width: Int) -> Axis {
@@ -84,6 +88,11 @@ pub fn Axis.with_step(duration: Int, width: Int, step: Step) -> Axis {
   claim every tick in result.ticks { tick.time % step == 0 and 0 <= tick.time <= duration }
   claim every time in result.bare_ticks { time % step == 0 and 0 <= time <= duration }
 
+  // No multiple goes without a tick, unless they'd be less than 2 pixels apart.
+  claim if scale(step, duration, width) >= 2.0 {
+    every count in 0..=duration / step { result.has_tick_at(count * step) }
+  }
+
   if ticks_every(step, step, least_label_gap, duration, width) is some(ticks) {
     return Axis { duration, width, ticks, bare_ticks: [] }
   }
@@ -97,6 +106,13 @@ pub fn Axis.with_step(duration: Int, width: Int, step: Step) -> Axis {
       ticks = ticks_every(label_step, step, label_gap, duration, width) else continue
       times = List.filled_by(duration / tick_step + 1, count => count * tick_step)
       bare_ticks = times.filter(time => time % label_step != 0)
+
+      // Each of those times is bare, or else has its place among the labels.
+      prove every time in times {
+        bare_ticks.has(time) or ticks[time / label_step].time == time
+      }
+
+      prove every count in 0..=duration / tick_step { times[count] == count * tick_step }
       return Axis { duration, width, ticks, bare_ticks }
     }
 
@@ -107,6 +123,7 @@ pub fn Axis.with_step(duration: Int, width: Int, step: Step) -> Axis {
 // Returns the least of 1, 2, 5, 10, 20 and so on times `step` whose ticks can be told apart.
 fn visible_multiple(step: Step, duration: Int, width: Int) -> Int {
   claim result > 0 and result % step == 0
+  claim if scale(step, duration, width) >= 2.0 { result == step }
 
   var power: Int = step
   loop {
@@ -133,6 +150,11 @@ fn ticks_every(interval: Int, step: Int, gap: Size, duration: Int, width: Int) -
     every tick in ticks {
       tick.time % step == 0 and 0 <= tick.time <= duration and is_exact(tick.label, tick.time)
     }
+  }
+
+  claim if result is some(ticks) and duration > 0 {
+    ticks.size == duration / interval + 1
+      and every count, tick in ticks { tick.time == count * interval }
   }
 
   var ticks = List<Tick>()
