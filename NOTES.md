@@ -54,7 +54,8 @@
 - `--sink` is used as it's given, even at a supply of 2 V or less.
 - `--tolerance` takes no prefix such as `m`. The picture gives it to four digits, or as "under 0.0001%".
 - Output that can't be written gives exit code 1, even if no resistance is ok.
-- A pattern of more than ten bits makes the picture wider, by 100 pixels for each bit.
+- A pattern of more than ten bits makes the picture wider, by 100 pixels for each bit. So
+  does a time label that would stick out past the right margin, by just enough to hold it.
 - With `--tick`, every tick is labelled if that leaves at least a pixel between labels. If not, every
   2nd, 5th, 10th, 20th or so on is: the first of those that leaves 16 pixels. The other ticks are shorter.
 - Ticks that would be under 2 pixels apart are thinned out by the same series, until they aren't.

@@ -37,6 +37,7 @@ A value may have a prefix and a unit, as in `4700`, `4.7k`, `4k7` or `200pF`.
 | `--mode` | Optional. The I²C mode to check against: `standard`, `fast` or `fast-plus` |
 | `--sink` | Optional, and only with `--mode`. Replaces the mode's sink limit, from 0.5 mA to 1 A, as in `6m` |
 | `--tolerance` | Optional, and only with `--mode`. The resistor's tolerance, from 0 (the default) to 20 percent, as in `5` or `0.1%` |
+| `--tick` | Optional. The time from one tick of the time axis to the next, in whole nanoseconds from 1 ns to 1 s, as in `2.5u`, `2u5` or `1250ns`. The default is a round step that suits the picture |
 
 If the picture goes to standard output's own pipe or file, as with `-o /dev/stdout`, all that it prints
 goes to standard error instead.
@@ -62,6 +63,16 @@ ends where the clock gets high. Each bit has one of four verdicts:
 
 "Setup met" judges only that. To find out whether a pull-up is too slow for I²C, or too strong for its
 driver, give a mode. NOTES.md has the rest of the model.
+
+## Choosing the time axis's step
+With `--tick`, each axis has a labelled tick at 0 and at every multiple of the step, up to and including
+its end. So at 400 kHz, `--tick 2.5u` puts one at the start of each bit. The labels use the largest of
+s, ms, µs and ns in which the step needs at most one decimal place: `2.5u` gives 0, 2.5 µs, 5.0 µs, and
+`1250n` gives 0, 1250 ns, 2500 ns.
+
+Labels never overlap. If the step is too fine for them, only every 2nd, 5th, 10th or so on is labelled,
+and the ticks between are shorter. If the ticks themselves would be under 2 pixels apart, they're
+thinned out in the same way.
 
 ## Checking against I²C's limits
     $ tmp/main --supply 3.3 --capacitance 200p --clock 400k --bits 1011_0010 -o bus.svg --mode fast 1k 4k7
@@ -132,12 +143,17 @@ These are proved for every bus and resistance, in any run that doesn't panic:
   has done both, unless it only printed the help. It's 3 exactly when there's a mode and none of
   those results is ok.
 - The time axis has at least one label, gives each one 7 pixels a character, and keeps them 16 pixels
-  apart. It keeps them apart by checking each spacing that it tries.
+  apart, or at least 1 with `--tick`. It keeps them apart by checking each spacing that it tries.
+- Each of its labels gives its tick's time exactly.
+- An axis that's laid out with a step has ticks only at multiples of it, from 0 to the axis's end. It
+  has one at every such multiple, unless its scale puts them under 2 pixels apart.
+- `--tick` goes to the picture as it was read, and changes none of the inputs that the figures,
+  verdicts and suggestion are worked out from.
 
 Sample times are whole nanoseconds by their type.
 
-The proofs start once the options have been turned into a bus, and stop before anything is drawn or
-put into words. So these are only tested:
+The proofs start once the options have been turned into a bus, and stop before anything is drawn or,
+apart from the time labels, put into words. So these are only tested:
 - Reading the options, and their defaults, including each mode's sink limit and fastest clock.
 - That the E24 list is right, that the suggestion is the middle value, how the runs are listed, the
   order of the failed checks, and which value is shown when nothing fits. test/modes.py compares
@@ -151,6 +167,9 @@ put into words. So these are only tested:
   in the legend's colors, and that its time and voltage labels are right and apart. The same script
   measures the file in page coordinates: to the nanosecond for fast clocks, and to about 0.01 pixel
   for those from 1 Hz to 400 kHz.
+- That each panel draws the axis for the step, which ticks are labelled or thinned out, and the labels'
+  unit. test/ticks.py compares these with a model of its own, and checks that the tables, the exit code
+  and the rest of the picture are the same as without `--tick`.
 - That no text overlaps or is cut off in a real font. test/labels.py has Chromium lay out a few
   crowded pictures, and is skipped if there's no Chromium. The scripts need python3.
 
