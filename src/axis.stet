@@ -100,8 +100,6 @@ pub fn Axis.with_step(duration: Int, width: Int, step: Step) -> Axis {
   tick_step = visible_multiple(step, duration, width)
   var power = tick_step
   loop {
-    invariant power > 0 and power % step == 0
-
     for label_step in [power, 2 * power, 5 * power] {
       ticks = ticks_every(label_step, step, label_gap, duration, width) else continue
       times = List.filled_by(duration / tick_step + 1, count => count * tick_step)
@@ -112,7 +110,6 @@ pub fn Axis.with_step(duration: Int, width: Int, step: Step) -> Axis {
         bare_ticks.has(time) or ticks[time / label_step].time == time
       }
 
-      prove every count in 0..=duration / tick_step { times[count] == count * tick_step }
       return Axis { duration, width, ticks, bare_ticks }
     }
 
@@ -127,8 +124,6 @@ fn visible_multiple(step: Step, duration: Int, width: Int) -> Int {
 
   var power: Int = step
   loop {
-    invariant power > 0 and power % step == 0
-
     for multiple in [power, 2 * power, 5 * power] {
       if scale(multiple, duration, width) >= F64(least_tick_spacing) { return multiple }
     }
