@@ -115,61 +115,74 @@ shows the suggestion. If nothing fits either, it shows the smallest of those E24
 sink, so that you can see what stands in the way.
 
 ## What's proved, and what's tested
-These are proved for every bus and resistance, in any run that doesn't panic:
-- The clock is released for just the second half of each bit. The data is released for just a period
-  from a quarter of the way into each 1.
+The proofs cover the working out. They start once the options have been read, and stop before the
+results are drawn or put into words. Within those bounds, these rules are proved for every bus and
+resistance, in any run that doesn't panic.
+
+The lines and the bits:
+- The clock is released for just the second half of each bit. For each 1, the data is released for
+  one period, starting a quarter of the way into that bit.
 - Each line charges its own load through the given resistance. It stops being low at the first whole
-  nanosecond past RC × ln(10/7), and is high from the first that reaches RC × ln(10/3), until it's
-  pulled down. Those two logarithms are written in the claim, to 14 places.
-- A bit's crossing is the first nanosecond of that bit at which the clock is high. It's unclocked
-  exactly when there's none.
-- A bit is violated exactly when it has a crossing, and its data is neither high at every nanosecond
-  of the window nor low at every one.
+  nanosecond past RC × ln(10/7). It's high from the first that reaches RC × ln(10/3), until it's
+  pulled down. Both logarithms are taken to 14 places.
+- A bit's crossing is the first nanosecond of that bit at which the clock is high. The bit is
+  unclocked exactly when there's none.
+- A bit is violated exactly when it has a crossing, and its data is neither high for the whole setup
+  window nor low for the whole of it.
 - A bit is met exactly when it has a crossing, and its data is at the level that was sent for the
-  whole window. A resistance passes exactly when all its bits are met.
-- That agrees with a timing budget (src/budget.stet). A resistance passes exactly when each clock
-  pulse gets high before it ends, and each change of the data is over at least a setup time before
-  its bit's clock gets high.
-- With a mode, the three figures are as defined above, the rise to 12 digits. Each check fails exactly
-  when its figure is past its limit, or for bits, when one isn't met. A resistance is ok exactly when
-  none fails. The limits on rise and high time are written out again in the claims.
+  whole window. A resistance meets setup exactly when all its bits are met.
+- Put another way, a resistance meets setup exactly when each clock pulse gets high before it ends,
+  and each change of the data is over at least a setup time before its bit's crossing.
+
+With `--mode`:
+- The rise, high and sink figures are as the table of checks defines them, the rise to 12 digits.
+- Each of those checks fails exactly when its figure is past its limit, and the bits check exactly when
+  a bit isn't met. A resistance is ok exactly when none of the four fails.
 - If a resistance is ok, no resistor within its tolerance draws more than the sink limit or makes
-  either line rise too slowly, to within a hundred-millionth of the limit.
-- A value in the program's E24 list is found to fit exactly when it would be ok if it were given, and
-  no other value is. There's a suggestion exactly when some value fits, and it's one of those. It's
-  the one that's shown if no resistance was given.
-- The picture and the tables are made from the same results, one for each resistance in the order
-  given. The tables are printed whole, and only once the picture is saved. A run that ends with 0 or 3
-  has done both, unless it only printed the help. It's 3 exactly when there's a mode and none of
-  those results is ok.
-- The time axis has at least one label, gives each one 7 pixels a character, and keeps them 16 pixels
-  apart, or at least 1 with `--tick`. It keeps them apart by checking each spacing that it tries.
-- Each of its labels gives its tick's time exactly.
-- An axis that's laid out with a step has ticks only at multiples of it, from 0 to the axis's end. It
-  has one at every such multiple, unless its scale puts them under 2 pixels apart.
-- `--tick` goes to the picture as it was read, and changes none of the inputs that the figures,
-  verdicts and suggestion are worked out from.
+  either line rise too slowly, to within a hundred-millionth of the limit. That isn't proved for the
+  high time. Nor does it hold for the bits, where a value between the nominal one and an end can
+  miss setup by a nanosecond.
+- A value in the program's E24 list fits exactly when it would be ok if it were given, and no other
+  value fits.
+- There's a suggestion exactly when some value fits, and it's one of those. If no resistance was
+  given, it's the one that's checked.
 
-Sample times are whole nanoseconds by their type.
+The time axis, as it's laid out before it's drawn:
+- It has at least one label, and each label gives its tick's time exactly.
+- Labels never overlap, at 7 pixels a character. They're at least 16 pixels apart on the default axis,
+  and 1 with a chosen step. The program checks this for each spacing that it tries.
+- With a chosen step, there are ticks only at its multiples, from 0 to the axis's end. Every one of
+  those has a tick, unless they'd be under 2 pixels apart.
 
-The proofs start once the options have been turned into a bus, and stop before anything is drawn or,
-apart from the time labels, put into words. So these are only tested:
-- Reading the options, and their defaults, including each mode's sink limit and fastest clock.
+The whole run:
+- The code that draws the picture and the code that writes the tables are given the same results, one
+  for each resistance in the order given.
+- `--tick` changes none of those figures, verdicts or suggestions.
+- The tables are printed only once the picture is saved.
+- If a run exits with 0 or 3, it has saved the picture and printed the tables, unless it only printed
+  the help. Of those two codes, it's 3 exactly when there's a mode and no resistance is ok.
+
+These are only tested:
+- Reading the options, giving each line its load, and the defaults, including each mode's sink limit
+  and fastest clock.
+- That a run in which nothing goes wrong exits with 0 or 3, and not with some other code.
 - That the E24 list is right, that the suggestion is the middle value, how the runs are listed, the
   order of the failed checks, and which value is shown when nothing fits. test/modes.py compares
   these, the table of checks, the picture's results and the exit code with a model of its own.
-- Which stream the table goes to, and that it never ends up in the picture.
+- Which stream the table goes to. It stays out of the picture, unless you send standard output and
+  standard error there too, as with `-o /dev/stdout 2>&1`.
 - That the curve 1 − e^(−t/RC) crosses 30% and 70% at those times, and that what's drawn stays close
   to it.
-- The numbers and words in the table, and that each panel's heading repeats them. test/picture.py
-  compares them with a model of its own.
+- The slew rate, the tables' rows, numbers and words, and that each panel's heading repeats them.
+  test/picture.py and test/modes.py compare them with models of their own.
 - That the SVG puts its panels, lanes, curves, shading, marks, cells and windows where they belong,
-  in the legend's colors, and that its time and voltage labels are right and apart. The same script
+  in the legend's colors, and that its time and voltage labels are right and apart. test/picture.py
   measures the file in page coordinates: to the nanosecond for fast clocks, and to about 0.01 pixel
   for those from 1 Hz to 400 kHz.
-- That each panel draws the axis for the step, which ticks are labelled or thinned out, and the labels'
-  unit. test/ticks.py compares these with a model of its own, and checks that the tables, the exit code
-  and the rest of the picture are the same as without `--tick`.
+- That each panel's axis uses the step that you gave, that each label sits under its tick, which ticks
+  are labelled or thinned out, and the labels' unit. test/ticks.py compares these with a model of its
+  own, and checks that the tables, the exit code and the rest of the picture are the same as without
+  `--tick`.
 - That no text overlaps or is cut off in a real font. test/labels.py has Chromium lay out a few
   crowded pictures, and is skipped if there's no Chromium. The scripts need python3.
 
