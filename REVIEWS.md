@@ -45,3 +45,35 @@ In a scratch copy, `stet prove` still passed with all of these slips at once: a 
 table with only the first resistance, the first result on every panel, an axis with half the given
 step, labels moved off their ticks, and exit code 4 in place of 3. So only tests stand against those,
 and README.md has been reworded to say so. The committed program has none of them.
+
+## 2027-01-07, at 4fc2bda
+A second review of the same code, which looked where the first didn't. No bug was found.
+
+### What was tried
+- 2,000 random buses from 100 kHz to 250 MHz, against a model that steps through every nanosecond. The
+  SVG's marks, hover times, shading, setup windows and verdicts all matched, and the curves were within
+  0.5% of supply. So did the data line's figures, and the second table's rise, high and sink.
+- The same buses on the build from before `--tick` (8b697c0), and those with no mode on the build from
+  before `--mode` (61dfe07). The pictures, tables and exit codes were the same, byte for byte.
+- 400 random pictures laid out in Chromium, over the whole range of supplies, loads and clock rates. No
+  text overlapped or was cut off. The far end of a picture of 30,000 bits also drew well.
+- Slips on the command line: a missing value, a misspelt option, a decimal comma, a unit as a separate
+  word, `0b1011`, `-o -`, and bytes that aren't UTF-8. Each bad one was refused with exit code 2.
+- The picture sent into the middle of an HTML page, onto the end of a log, to a terminal, to `>(cmd)`,
+  to a full non-blocking pipe and to a loop of links. A save that hit a limit on file size left the old
+  file whole, and no hidden one. Replacing a file kept its permissions.
+- 10,000 bits with 24 resistances, a mode and `--tick 1n` (4 s, and 140 MB of memory).
+
+### For the owner to decide
+The eight above are still open. README.md or NOTES.md allows these too. Add
+`--supply 3.3 --capacitance 200p 1k` to each command.
+
+9. **A fine step is replaced by a longer one, with no warning.** `--clock 100k --bits 1011_0010 --tick 100n
+   -o bus.svg` draws a tick every 200 ns, and neither the picture nor the terminal says so. Someone who
+   counts divisions, as on an oscilloscope, gets half the true time. This is the second open question
+   in NOTES.md.
+10. **Thinned labels can drift across the bits,** which is what the ticket set out to stop. `--clock 400k
+    --bits 1011_0010 --tick 625n -o bus.svg` has four ticks to a bit, but labels every fifth: 0, 3125 ns,
+    6250 ns. Every fourth would fit, and would label the start of each bit.
+11. **The table can be lost, with exit code 0.** `--clock 400k --bits 1011 -o bus.svg > bus.svg 2>&1` saves
+    a whole picture, but the table ends up nowhere. This is a close relative of 6.
