@@ -516,3 +516,35 @@ test "a step is a whole number of nanoseconds from 1 ns to 1 s" with scenarios {
     expect run_command("--help").stdout.contains("  --tick SECONDS ")
   })
 }
+
+// For tests that give their own pattern, and no other.
+const no_pattern = "--supply 3.3 -o bus.svg --clock 400k --capacitance 200p"
+
+const split_refusal = CommandResult {
+  exit_code: 2,
+  stderr: "pullup: --bits is followed by what looks like more of its pattern: "
+    + "quote the pattern, or write the resistance another way, such as 1k (see --help)\n",
+}
+
+test "a pattern that a space has split is refused" with scenarios {
+  with_tool(() => {
+    for rest in ["--bits 1011 1010 --mode fast", "--bits=1011 0010 1k", "--bits 1011 1000"] {
+      expect run_command("{no_pattern} {rest}") == split_refusal
+    }
+
+    expect read_file("bus.svg") is none
+  })
+}
+
+test "a quoted pattern may have spaces, and 1000 is a resistance further on" with scenarios {
+  with_tool(() => {
+    expect run_command("{no_pattern} --bits '1011 0010' 10k 1000") == CommandResult {
+      stdout: """
+        Pull-up  Line  Rise 30-70%    Slew rate  High after  Bits
+          10 kΩ  both     1.695 µs  0.7789 V/µs     2408 ns  8 unclocked
+           1 kΩ  both     169.5 ns   7.789 V/µs      241 ns  setup met
+
+        """,
+    }
+  })
+}
