@@ -548,3 +548,40 @@ test "a quoted pattern may have spaces, and 1000 is a resistance further on" wit
     }
   })
 }
+
+table Symbol | written: Str {
+  zero       | "0"
+  one        | "1"
+  underscore | "_"
+}
+
+type Symbols = List<Symbol> where 1 <= it.size <= 12
+
+fn spelled(symbols: Symbols) -> Text { symbols.map(symbol => symbol.written).join("") }
+
+test "what could be more bits is refused after a pattern, and is a resistance elsewhere" (
+  pattern: Symbols,
+  more: Symbols,
+  is_joined: Bool,
+  pattern_place: u8,
+  has_mode: Bool,
+  has_resistance: Bool,
+) with scenarios {
+  var parts: List<Text> = ["--supply 1", "-o 1", "--clock=1000", "--capacitance 200p", "--setup 0"]
+  if has_mode { parts.push("--mode fast") }
+  if has_resistance { parts.push("4k7") }
+  pattern_at = pattern_place % (parts.size + 1)
+  parts.insert(pattern_at, "--bits{if is_joined { "=" } else { " " }}{spelled(pattern)}")
+  with_tool(() => {
+    for at in 0..=parts.size {
+      before = parts[..at].join(" ")
+      after = parts[at..].join(" ")
+
+      // With its unit, the word can only be a resistance.
+      plain = run_command("{before} {spelled(more)}R {after}")
+      expect plain != split_refusal
+      expect run_command("{before} {spelled(more)} {after}")
+        == if at == pattern_at + 1 { split_refusal } else { plain }
+    }
+  })
+}
