@@ -40,6 +40,8 @@
 - The default setup window follows the clock rate, whatever the mode.
 - An unclocked or misread bit isn't counted as violated, but its resistance doesn't pass.
 - A run has one load for each line. If an option is repeated, its last value is used.
+- A split pattern is refused even if a later `--bits` replaces it, and is reported ahead of any other
+  wrong argument.
 - The rise time and the slew rate come from the exact curve, and aren't rounded to the grid.
 - The curve joins its samples with straight lines, and a mark is at its sample's time. So where a
   nanosecond is many pixels wide, a fall looks like a ramp, and a mark can be just right of the curve.

@@ -39,6 +39,10 @@ A value may have a prefix and a unit, as in `4700`, `4.7k`, `4k7` or `200pF`.
 | `--tolerance` | Optional, and only with `--mode`. The resistor's tolerance, from 0 (the default) to 20 percent, as in `5` or `0.1%` |
 | `--tick` | Optional. The time from one tick of the time axis to the next, in whole nanoseconds from 1 ns to 1 s, as in `2.5u`, `2u5` or `1250ns`. The default is a round step that suits the picture |
 
+A pattern with a space and no quotes would lose its second half to the resistances. So if the argument
+straight after the pattern has nothing but zeros, ones and underscores, it's a wrong argument. That
+includes `--bits 1011 1000`, so write `1k` there. Anywhere else, `1000` is a resistance.
+
 If the picture goes to standard output's own pipe or file, as with `-o /dev/stdout`, all that it prints
 goes to standard error instead.
 

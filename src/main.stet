@@ -66,7 +66,7 @@ fn main() -> u8 {
   claim never uses Stdout except [io.save_or_print, print_table, cli.read, cli.report]
   claim never uses Stderr except [print_table, cli.report, io.report]
 
-  given = cli.read<Options>("pullup") catch e { return cli.report(e) }
+  given = options.from_command_line() catch e { return cli.report(e) }
   bus = given.bus()
   review = given.limits().map(limits => Review(bus, limits, given.pull_ups()))
   resistances = review?.resistances() else given.pull_ups()

@@ -437,7 +437,7 @@ test "each panel has a label at every multiple of the step" with scenarios {
 test "a step that needs two decimal places is labelled in a smaller unit" with scenarios {
   with_tool(() => {
     bus = "{fast_bus} --capacitance 100p --data-capacitance 400p --bits 1011"
-    expect run_command("--tick 1250ns {bus} 1000 2200") == CommandResult {
+    expect run_command("--tick 1250ns {bus} 1k 2200") == CommandResult {
       stdout: """
         Pull-up  Line   Rise 30-70%   Slew rate  High after  Bits
            1 kΩ  clock     84.73 ns  15.58 V/µs      121 ns  setup met
@@ -499,7 +499,7 @@ test "a step that's longer than the axis leaves only the tick at 0" with scenari
 
 test "a step is a whole number of nanoseconds from 1 ns to 1 s" with scenarios {
   with_tool(() => {
-    command = "{fast_bus} --bits 1011 1000 --tick"
+    command = "{fast_bus} --bits 1011 1k --tick"
     for step in ["0", "2500.5n", "1.000000001", "1.00000000000000000001", "999p", "-1u", "1uF"] {
       expect run_command("{command} {step}") == CommandResult {
         exit_code: 2,
@@ -528,11 +528,32 @@ const split_refusal = CommandResult {
 
 test "a pattern that a space has split is refused" with scenarios {
   with_tool(() => {
-    for rest in ["--bits 1011 1010 --mode fast", "--bits=1011 0010 1k", "--bits 1011 1000"] {
+    for rest in [
+      "--bits 1011 1010 --mode fast",
+      "--bits=1011 0010 1k",
+      "--bits 1011 1000",
+      "--bits 1011 0000 1k",
+      "--bits 1011 1010 --bits 1111",
+    ] {
       expect run_command("{no_pattern} {rest}") == split_refusal
     }
 
     expect read_file("bus.svg") is none
+  })
+}
+
+test "a mistake that isn't a split pattern keeps its own message, and so does --help"
+    with scenarios {
+  with_tool(() => {
+    for (rest, start) in [
+      ("--bits --setup 0 1k", "pullup: --bits needs a value"),
+      ("--bits 1011 ''", "pullup: RESISTANCE must be"),
+      ("--bits 1011 -- --bits 1011 1010", "pullup: RESISTANCE must be"),
+    ] {
+      expect run_command("{no_pattern} {rest}").stderr.starts_with(start)
+    }
+
+    expect run_command("{no_pattern} --bits 1011 1010 --help") == run_command("--help")
   })
 }
 

@@ -45,6 +45,43 @@ pub Options is cli.Cli {
   tick as "--tick SECONDS"
 }
 
+// A split pattern is reported ahead of any other mistake, since its second half, such as 0000, may
+// not even be a resistance.
+pub fn from_command_line() -> Options {
+  given = cli.read<Options>("pullup") catch e {
+    refuse_split_pattern()
+    fail e
+  }
+
+  refuse_split_pattern()
+  given
+}
+
+fn refuse_split_pattern() {
+  if has_split_pattern(Env.args().map(argument => argument.text())) {
+    fail cli.invalid(
+      "pullup",
+      "--bits is followed by what looks like more of its pattern: quote the pattern, or write the resistance another way, such as 1k",
+    )
+  }
+}
+
+// Whether a pattern comes straight before an argument of just zeros, ones and underscores.
+fn has_split_pattern(arguments: [Text]) -> Bool {
+  for at in 0..arguments.size {
+    next = match arguments[at..] {
+      ["--", ..] => break
+      ["--bits", pattern, word, ..] if not pattern.starts_with("-") => word
+      [option, word, ..] if option.starts_with("--bits=") => word
+      else => continue
+    }
+
+    if not next.is_empty() and next.bytes.all(byte => byte is '0' | '1' | '_') { return true }
+  }
+
+  false
+}
+
 pub fn Options.bus(self) -> Bus {
   Bus {
     supply: @supply.volts,
