@@ -24,6 +24,26 @@ pub proof fn passes_exactly_within_budget(bus: Bus, resistance: Ohms) {
   budget_up_to(bus, trace, bus.bits.size)
 }
 
+// Whether the data gets high a setup time before the clock does, if it's released a quarter of a
+// period earlier. That quarter is rounded up to the grid.
+pub spec fn has_time_for_a_one(bus: Bus, trace: Trace) -> Bool {
+  trace.data.rise.reaches_high + bus.setup
+    <= trace.clock.rise.reaches_high + 250_000_000.ceil_div(bus.rate)
+}
+
+pub proof fn passing_one_has_time(bus: Bus, resistance: Ohms) {
+  require bus.bits.has(true)
+
+  spec trace = Trace(bus, resistance)
+  claim if trace.passes() { has_time_for_a_one(bus, trace) }
+
+  passes_exactly_within_budget(bus, resistance)
+  if bus.bits.find(true) is some(first) {
+    prove is_one(bus, first) and not is_one(bus, first - 1)
+    prove bus.quarter(4 * first + 2) - bus.quarter(4 * first + 1) <= 250_000_000.ceil_div(bus.rate)
+  }
+}
+
 spec fn follows(trace: Trace, bus: Bus) -> Bool {
   trace.bits.size == bus.bits.size
     and bus.quarter(4 * bus.bits.size) <= Int.max_value()

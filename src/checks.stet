@@ -145,6 +145,21 @@ pub proof fn ok_is_safe(bus: Bus, limits: Limits, nominal: NominalOhms, actual: 
   smaller_rises_sooner(actual, bus.data_load, most, slower_load)
 }
 
+// Whatever the pattern was, the data line of an ok resistance has time to rise for a 1. That holds
+// at the nominal value and at both ends.
+pub proof fn ok_can_send_a_one(bus: Bus, limits: Limits, nominal: NominalOhms, actual: Ohms) {
+  require bus.bits.size > 0
+  require actual == nominal
+    or actual == nominal * (1.0 - limits.tolerance / 100.0)
+    or actual == nominal * (1.0 + limits.tolerance / 100.0)
+
+  claim if Assessment.new(bus, limits, nominal) returns assessment {
+    if assessment.is_ok() { timing.has_time_for_a_one(bus, Trace(bus, actual)) }
+  }
+
+  if bus.bits.has(true) { timing.passing_one_has_time(bus, actual) }
+}
+
 proof fn larger_draws_less(supply: Volts, least: F64, actual: Ohms, limit: Amperes) {
   require 0.5 <= least <= actual
 

@@ -54,11 +54,11 @@ class Run:
     def quarter(self, count):
         return count * 10**9 // (4 * self.hertz)
 
-    def follow(self, ohms):
+    def follow(self, ohms, bits):
         """Returns the shortest time that the clock is high, and whether every bit is met."""
         clock, data = (math.ceil(ohms * load / 1000 * TO_HIGH) for load in [self.clock_load, self.data_load])
         highs, is_met = [], True
-        for index, (before, bit) in enumerate(zip("0" + self.bits, self.bits)):
+        for index, (before, bit) in enumerate(zip("0" + bits, bits)):
             crossing = self.quarter(4 * index + 2) + clock
             settled = self.quarter(4 * index + 1) + (data if bit == "1" else 0)
             highs.append(max(self.quarter(4 * index + 4) - crossing, 0))
@@ -68,13 +68,14 @@ class Run:
     def assess(self, ohms):
         bottom, top = ohms * (100 - self.tolerance) / 100, ohms * (100 + self.tolerance) / 100
         rise = top * max(self.clock_load, self.data_load) / 1000 * BETWEEN_THRESHOLDS
-        high, _ = self.follow(top)
+        high, _ = self.follow(top, self.bits)
         sink = (self.supply - min(Decimal("0.4"), self.supply / 5)) / bottom * 1000
+        patterns = [self.bits] if "1" in self.bits else [self.bits, "1"]
         passes = {
             "rise": rise <= self.longest_rise,
             "high": high >= self.shortest_high,
             "sink": sink <= self.most_sink * Decimal("1.000000001"),
-            "bits": all(self.follow(each)[1] for each in [bottom, ohms, top]),
+            "bits": all(self.follow(each, bits)[1] for each in [bottom, ohms, top] for bits in patterns),
         }
         failed = ", ".join(check for check in passes if not passes[check])
         return rise, high, sink, f"fails {failed}" if failed else "ok"
