@@ -25,6 +25,7 @@
 9. With `--tick`, every tick stands at a multiple of that step. A label always gives its tick's time
    exactly.
 10. The step changes no figure, verdict or suggestion.
+11. No resistance is called ok, or offered, unless a 1 has been checked with it.
 
 ## Other rules
 - A released line rises from 0 V as 1 − e^(−t/RC). A line that's pulled down is at 0 V at once.

@@ -107,7 +107,11 @@ low time, aren't checked.
 | rise | The slower line's time from 30% to 70% | The top |
 | high | The shortest time from the clock's crossing until it's pulled down, or 0 if a bit is unclocked | The top |
 | sink | (supply − low) / R, where low is the lesser of 0.4 V and 20% of supply | The bottom |
-| bits | Whether every bit is met | The nominal value and both ends |
+| bits | Whether every bit is met. If the pattern has no 1, the pattern `1` has to be met too | The nominal value and both ends |
+
+Zeros never make the data line rise, so by themselves they'd pass a pull-up that fails on the first 1
+of real data. That's why a 1 is always checked. The first table and the waveforms still show the
+pattern that you gave, so "setup met" there can go with "fails bits".
 
 A figure at its limit passes, and so does a current within a billionth of it. The first table and the
 waveforms are for the nominal values. The picture names the mode, its limits, the tolerance and the
@@ -141,7 +145,11 @@ The lines and the bits:
 With `--mode`:
 - The rise, high and sink figures are as the table of checks defines them, the rise to 12 digits.
 - Each of those checks fails exactly when its figure is past its limit, and the bits check exactly when
-  a bit isn't met. A resistance is ok exactly when none of the four fails.
+  a bit isn't met, in the pattern or, if that has no 1, in the pattern `1`. A resistance is ok exactly
+  when none of the four fails.
+- Whatever the pattern, an ok resistance has time for a 1, at the nominal value and both ends. That is,
+  the data's "High after" plus the setup window is at most the clock's plus a quarter of a period,
+  rounded up to a nanosecond.
 - If a resistance is ok, no resistor within its tolerance draws more than the sink limit or makes
   either line rise too slowly, to within a hundred-millionth of the limit. That isn't proved for the
   high time. Nor does it hold for the bits, where a value between the nominal one and an end can

@@ -48,6 +48,11 @@ pub spec fn is_within_sink(bus: Bus, limits: Limits, nominal: NominalOhms) -> Bo
     <= limits.sink * 1.000000001
 }
 
+spec fn are_bits_met(bus: Bus, ohms: Ohms) -> Bool {
+  Trace(bus, ohms).passes()
+    and (bus.bits.has(true) or Trace(Bus { ..bus, bits: [true] }, ohms).passes())
+}
+
 pub fn Assessment.new(bus: Bus, limits: Limits, resistance: NominalOhms) -> Assessment {
   spec least = resistance * (1.0 - limits.tolerance / 100.0)
   spec most = resistance * (1.0 + limits.tolerance / 100.0)
@@ -64,9 +69,7 @@ pub fn Assessment.new(bus: Bus, limits: Limits, resistance: NominalOhms) -> Asse
   claim result.failed.has(:high) == (result.high < high_limit(limits.mode))
   claim result.failed.has(:sink) == not is_within_sink(bus, limits, resistance)
   claim result.failed.has(:bits)
-    == not (Trace(bus, least).passes()
-      and Trace(bus, resistance).passes()
-      and Trace(bus, most).passes())
+    == not (are_bits_met(bus, least) and are_bits_met(bus, resistance) and are_bits_met(bus, most))
 
   bottom = limits.bottom(resistance)
   top = limits.top(resistance)
@@ -74,7 +77,15 @@ pub fn Assessment.new(bus: Bus, limits: Limits, resistance: NominalOhms) -> Asse
   rise = rise_time(top, max(bus.clock_load, bus.data_load))
   high = shortest_high(bus, slowest)
   sink = sink_current(bus.supply, bottom)
-  meets_bits = slowest.passes() and Trace(bus, resistance).passes() and Trace(bus, bottom).passes()
+  var meets_bits =
+    slowest.passes() and Trace(bus, resistance).passes() and Trace(bus, bottom).passes()
+
+  // Zeros never make the data line rise, so they say nothing about real data.
+  if meets_bits and not bus.bits.has(true) {
+    one = Bus { ..bus, bits: [true] }
+    meets_bits =
+      Trace(one, top).passes() and Trace(one, resistance).passes() and Trace(one, bottom).passes()
+  }
 
   var failed = List<Check>()
   if rise > limits.mode.longest_rise { failed.push(:rise) }
@@ -157,7 +168,10 @@ pub proof fn ok_can_send_a_one(bus: Bus, limits: Limits, nominal: NominalOhms, a
     if assessment.is_ok() { timing.has_time_for_a_one(bus, Trace(bus, actual)) }
   }
 
-  if bus.bits.has(true) { timing.passing_one_has_time(bus, actual) }
+  timing.passing_one_has_time(
+    if bus.bits.has(true) { bus } else { Bus { ..bus, bits: [true] } },
+    actual,
+  )
 }
 
 proof fn larger_draws_less(supply: Volts, least: F64, actual: Ohms, limit: Amperes) {

@@ -59,6 +59,10 @@ pub fn Trace.new(bus: Bus, resistance: Ohms) -> Trace {
   claim result.clock.rise.is_for(resistance, bus.clock_load)
   claim result.data.rise.is_for(resistance, bus.data_load)
 
+  // The pattern makes no difference to a rise.
+  claim identical(result.clock.rise, Rise(resistance, bus.clock_load))
+  claim identical(result.data.rise, Rise(resistance, bus.data_load))
+
   claim bus.quarter(4 * bus.bits.size) <= Int.max_value()
   claim result.bits.size == bus.bits.size
   claim every index, bit in result.bits {
