@@ -681,3 +681,12 @@ test "a pattern of zeros has a 1 checked at the ends of the tolerance too" with 
       }
   })
 }
+
+const every_bit = "0, 2500 ns, 5000 ns, 7500 ns, 10000 ns, 12500 ns, 15000 ns, 17500 ns, 20000 ns"
+
+test "labels that would run together are thinned out" with scenarios {
+  with_tool(() => {
+    expect run_command("{fast_bus} --tick 1250n 1k").exit_code == 0
+    expect tick_labels() == [every_bit]
+  })
+}
