@@ -54,7 +54,7 @@ pub type Axis {
   pub readonly ticks: List<Tick>,
   pub readonly bare_ticks: List<Int>,  // the times of the ticks that have no room for a label
 }
-  claim are_apart(@ticks, 1)
+  claim are_apart(@ticks, 16)
   claim have_room(@ticks)
   claim every tick in @ticks { is_exact(tick.label, tick.time) }
 
@@ -66,7 +66,6 @@ spec fn Axis.has_tick_at(self, time: Int) -> Bool {
 // than the axis always does, since it has only the tick at 0.
 pub fn Axis.new(duration: Int, width: Int) -> Axis {
   require duration > 0, width > 0
-  claim are_apart(result.ticks, 16)
 
   var power = 1
   loop {

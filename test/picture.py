@@ -56,7 +56,7 @@ class TimeScale:
         boxes = [label.box() for label in labels]
         assert boxes[0].left >= 0 and boxes[-1].right <= page.box().right
         for box, next_box in zip(boxes, boxes[1:]):
-            assert box.right < next_box.left
+            assert box.right + 16 <= next_box.left
         for time, mark, box in zip(times, marks, boxes):
             assert mark.left == mark.right and self.is_at(mark.left, time)
             assert mark.top == axis.top == axis.bottom and mark.bottom <= box.top <= mark.bottom + 10

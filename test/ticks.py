@@ -63,7 +63,7 @@ def check_axis(page, ticks, step, duration):
 
     boxes = [text.box() for text in labels]
     assert boxes[0].left >= 0 and boxes[-1].right <= page.box().right
-    assert all(box.right < next_box.left for box, next_box in itertools.pairwise(boxes))
+    assert all(box.right + 16 <= next_box.left for box, next_box in itertools.pairwise(boxes))
     for time, mark in zip(times, sorted(marks), strict=True):
         assert mark.left == mark.right and abs(mark.left - axis.left - time * width / duration) <= 0.0051
         assert (mark.top, mark.bottom - mark.top) == (axis.top, 3 if time % label_step else 5)
