@@ -1,12 +1,7 @@
 # Notes
 
 ## Open questions about the spec
-1. What should a `--tick` that's too fine for its labels do? The ticket asks for a label at every
-   multiple of the step, but labels must never overlap (rule 5). At 400 kHz with eight bits, `500n`
-   leaves 24 pixels for a label that takes 49. For now rule 5 wins, for just those steps: the ticks
-   stay, and only some are labelled. A wider picture would be the other way.
-2. What if there's no room for the ticks either? `1n` at 1 Hz asks for over a billion in 1,000 pixels.
-   For now, ticks that would be under 2 pixels apart, and so run together, are thinned out too.
+None.
 
 ## Rules that must always hold
 1. A line is high only once it has reached 70% of supply, and low only at or below 30%. Anything in
@@ -15,7 +10,7 @@
    low for the whole of it. The window ends where the clock crosses 70%.
 3. A resistance never passes if the receiver would miss a bit or read the wrong value.
 4. Every sample is taken at a whole nanosecond.
-5. Tick labels never overlap.
+5. Time labels are always at least 16 pixels apart.
 6. The picture and the table tell the same story: each crossing is marked where it happens, the
    shading covers just the undefined stretches, and each bad bit is marked.
 7. With `--mode`, a resistance is called ok exactly when it passes all four checks: rise, high, sink
@@ -59,9 +54,6 @@
 - Output that can't be written gives exit code 1, even if no resistance is ok.
 - A pattern of more than ten bits makes the picture wider, by 100 pixels for each bit. So
   does a time label that would stick out past the right margin, by just enough to hold it.
-- With `--tick`, every tick is labelled if that leaves at least a pixel between labels. If not, every
-  2nd, 5th, 10th, 20th or so on is: the first of those that leaves 16 pixels. The other ticks are shorter.
-- Ticks that would be under 2 pixels apart are thinned out by the same series, until they aren't.
 - However they're thinned out, the labels' unit and decimal place go by the step that was given.
 - The picture is saved whole or not at all, but a run that's killed can leave a hidden file beside it.
 - A value whose prefix stands for the point can't have a unit after it, so `4k7Ω` is refused.

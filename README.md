@@ -74,9 +74,10 @@ its end. So at 400 kHz, `--tick 2.5u` puts one at the start of each bit. The lab
 s, ms, µs and ns in which the step needs at most one decimal place: `2.5u` gives 0, 2.5 µs, 5.0 µs, and
 `1250n` gives 0, 1250 ns, 2500 ns.
 
-Labels never overlap. If the step is too fine for them, only every 2nd, 5th, 10th or so on is labelled,
-and the ticks between are shorter. If the ticks themselves would be under 2 pixels apart, they're
-thinned out in the same way.
+Labels are always at least 16 pixels apart, and a fine step doesn't make the picture wider. If the step
+is too fine for them, only every 2nd, 5th, 10th or so on is labelled, whichever is the first to leave
+that room, and the ticks between are shorter. If the ticks themselves would be under 2 pixels apart,
+they're thinned out by the same series, until they aren't.
 
 ## Checking against I²C's limits
     $ tmp/main --supply 3.3 --capacitance 200p --clock 400k --bits 1011_0010 -o bus.svg --mode fast 1k 4k7
@@ -161,8 +162,8 @@ With `--mode`:
 
 The time axis, as it's laid out before it's drawn:
 - It has at least one label, and each label gives its tick's time exactly.
-- Labels never overlap, at 7 pixels a character. They're at least 16 pixels apart on the default axis,
-  and 1 with a chosen step. The program checks this for each spacing that it tries.
+- Labels are at least 16 pixels apart on every axis, at 7 pixels a character. The program checks this
+  for each spacing that it tries.
 - With a chosen step, there are ticks only at its multiples, from 0 to the axis's end. Every one of
   those has a tick, unless they'd be under 2 pixels apart.
 

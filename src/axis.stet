@@ -7,9 +7,8 @@ const label_gap = 16
 // Ticks any closer than this look crowded, however short their labels are.
 const least_spacing = 56
 
-// A step that the user chose is followed more closely: until its labels would touch, or until its
-// ticks, which are a pixel wide, would run together.
-const least_label_gap = 1
+// A step that the user chose is followed until its ticks, which are a pixel wide, would run
+// together.
 const least_tick_spacing = 2
 
 // In nanoseconds.
@@ -18,10 +17,10 @@ pub type Step = Int where 1 <= it <= 1_000_000_000
 // The label takes up `left..left + width`.
 pub data Tick { time: Int, label: Text, left: Int, width: Int }
 
-// The axis's claims write their gaps out again, so that a slip in a constant can't change them too.
-spec fn are_apart(ticks: [Tick], gap: Int) -> Bool {
+// The gap is written out again here, so that a slip in `label_gap` can't change the claim too.
+spec fn are_apart(ticks: [Tick]) -> Bool {
   every j in 0..ticks.size {
-    every i in 0..j { ticks[i].left + ticks[i].width + gap <= ticks[j].left }
+    every i in 0..j { ticks[i].left + ticks[i].width + 16 <= ticks[j].left }
   }
 }
 
@@ -54,7 +53,7 @@ pub type Axis {
   pub readonly ticks: List<Tick>,
   pub readonly bare_ticks: List<Int>,  // the times of the ticks that have no room for a label
 }
-  claim are_apart(@ticks, 16)
+  claim are_apart(@ticks)
   claim have_room(@ticks)
   claim every tick in @ticks { is_exact(tick.label, tick.time) }
 
@@ -71,7 +70,7 @@ pub fn Axis.new(duration: Int, width: Int) -> Axis {
   loop {
     for step in [power, 2 * power, 5 * power] {
       if scale(step, duration, width) < F64(least_spacing) { continue }
-      if ticks_every(step, step, label_gap, duration, width) is some(ticks) {
+      if ticks_every(step, step, duration, width) is some(ticks) {
         return Axis { duration, width, ticks, bare_ticks: [] }
       }
     }
@@ -92,15 +91,11 @@ pub fn Axis.with_step(duration: Int, width: Int, step: Step) -> Axis {
     every count in 0..=duration / step { result.has_tick_at(count * step) }
   }
 
-  if ticks_every(step, step, least_label_gap, duration, width) is some(ticks) {
-    return Axis { duration, width, ticks, bare_ticks: [] }
-  }
-
   tick_step = visible_multiple(step, duration, width)
   var power = tick_step
   loop {
     for label_step in [power, 2 * power, 5 * power] {
-      ticks = ticks_every(label_step, step, label_gap, duration, width) else continue
+      ticks = ticks_every(label_step, step, duration, width) else continue
       times = List.filled_by(duration / tick_step + 1, count => count * tick_step)
       bare_ticks = times.filter(time => time % label_step != 0)
 
@@ -135,10 +130,10 @@ pub fn Axis.x(self, time: Int) -> F64 { scale(time, @duration, @width) }
 
 fn scale(time: Int, duration: Int, width: Int) -> F64 { F64(time) * F64(width) / F64(duration) }
 
-// `step` sets the labels' unit. Returns none if two labels would be less than `gap` apart.
-fn ticks_every(interval: Int, step: Int, gap: Size, duration: Int, width: Int) -> List<Tick>? {
+// `step` sets the labels' unit. Returns none if two labels would be too close.
+fn ticks_every(interval: Int, step: Int, duration: Int, width: Int) -> List<Tick>? {
   require interval > 0, step > 0, interval % step == 0
-  claim if result is some(ticks) { are_apart(ticks, gap) }
+  claim if result is some(ticks) { are_apart(ticks) }
   claim if result is some(ticks) and duration > 0 { have_room(ticks) }
   claim if result is some(ticks) and duration > 0 {
     every tick in ticks {
@@ -158,7 +153,7 @@ fn ticks_every(interval: Int, step: Int, gap: Size, duration: Int, width: Int) -
     label_width = label.char_count() * char_width
     middle = scale(time, duration, width).round().to_int() else panic("a tick is on the axis")
     left = middle - label_width / 2
-    if ticks.last() is some(last) and left < last.left + last.width + gap { return none }
+    if ticks.last() is some(last) and left < last.left + last.width + label_gap { return none }
     ticks.push(Tick { time, label, left, width: label_width })
   }
 

@@ -55,13 +55,13 @@ test "a chosen step has a label at each multiple, up to and including the axis's
   expect labels_with_step(2499, 2500) == "0"
 }
 
-test "labels are left out only once they would touch" {
+test "labels are left out only once they would be under 16 pixels apart" {
   // From "10 ns" on, a label is 35 pixels wide.
-  apart = Axis.with_step(20, 20 * 36, 1)
+  apart = Axis.with_step(20, 20 * 51, 1)
   expect apart.ticks.size == 21 and apart.bare_ticks == []
-  touching = Axis.with_step(20, 20 * 35, 1)
-  expect touching.ticks.map(tick => tick.time) == List.filled_by(11, count => 2 * count)
-  expect touching.bare_ticks == List.filled_by(10, count => 2 * count + 1)
+  crowded = Axis.with_step(20, 20 * 50, 1)
+  expect crowded.ticks.map(tick => tick.time) == List.filled_by(11, count => 2 * count)
+  expect crowded.bare_ticks == List.filled_by(10, count => 2 * count + 1)
 }
 
 test "labels that are thinned out keep the step's unit" {

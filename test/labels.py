@@ -29,8 +29,9 @@ COMMANDS += [
     "--supply 1.234m --capacitance 888.8n --data-capacitance 777.7n --clock 1 --bits 1 --mode fast 888.8M 1",
 ]
 
-# With a step, these give labels that are a pixel apart, ones that are thinned out, and the longest.
+# With a step, these give labels that only just fit, ones that are thinned out, and the longest.
 COMMANDS += [
+    "--supply 3.3 --capacitance 200p --clock 400k --bits 1011_0010 --tick 1531n 1k",
     "--supply 3.3 --capacitance 200p --clock 400k --bits 1011_0010 --tick 1212n 1k",
     "--supply 3.3 --capacitance 200p --clock 400k --bits 1011_0010 --tick 500n --mode fast 1k",
     "--supply 3.3 --capacitance 200p --clock 1 --bits 1 --tick 1n 1k",

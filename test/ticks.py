@@ -43,14 +43,12 @@ def model(step, duration, width):
         left = math.floor(Fraction(time * width, duration) + Fraction(1, 2)) - size // 2
         return left, left + size
 
-    def fits(interval, gap):
+    def fits(interval):
         pairs = itertools.pairwise(map(edges, range(0, duration + 1, interval)))
-        return all(right + gap <= left for (_, right), (left, _) in pairs)
+        return all(right + 16 <= left for (_, right), (left, _) in pairs)
 
-    if fits(step, gap=1):
-        return step, step
     ticks = next(each for each in series(step) if each * width >= 2 * duration)
-    return ticks, next(each for each in series(ticks) if fits(each, gap=16))
+    return ticks, next(each for each in series(ticks) if fits(each))
 
 
 def check_axis(page, ticks, step, duration):
