@@ -690,3 +690,21 @@ test "labels that would run together are thinned out" with scenarios {
     expect tick_labels() == [every_bit]
   })
 }
+
+test "thinned labels keep in step with the bits, if the ticks do" with scenarios {
+  with_tool(() => {
+    for (options, labels) in [
+      ("--tick 625n", every_bit),
+      (
+        "--bits 1011 --tick 125n",
+        "0, 1250 ns, 2500 ns, 3750 ns, 5000 ns, 6250 ns, 7500 ns, 8750 ns, 10000 ns, 11250 ns",
+      ),
+    ] {
+      expect run_command("{fast_bus} {options} 1k").exit_code == 0
+      expect tick_labels() == [labels]
+    }
+
+    expect run_command("{fast_bus} --tick 300n 1k").exit_code == 0
+    expect tick_labels()[0].starts_with("0, 1.5 µs, 3.0 µs, ")
+  })
+}
