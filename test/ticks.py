@@ -32,7 +32,7 @@ def label(time, step):
     return f"{text} {unit}" if time else "0"
 
 
-def model(step, duration, width):
+def model(step, bit, duration, width):
     """Returns the time from one tick to the next, and from one label to the next."""
 
     def series(first):
@@ -48,13 +48,18 @@ def model(step, duration, width):
         return all(right + 16 <= left for (_, right), (left, _) in pairs)
 
     ticks = next(each for each in series(step) if each * width >= 2 * duration)
-    return ticks, next(each for each in series(ticks) if fits(each))
+    if bit % ticks == 0:
+        choices = (each for each in itertools.count(ticks, ticks) if bit % each == 0 or each % bit == 0)
+    else:
+        choices = series(ticks)
+    return ticks, next(filter(fits, choices))
 
 
-def check_axis(page, ticks, step, duration):
+def check_axis(page, ticks, step, bit, duration):
+    """Returns the kind of axis that it saw."""
     axis, *marks = [line.box() for line in ticks.all("line")]
     width = round(axis.right - axis.left)
-    tick_step, label_step = model(step, duration, width)
+    tick_step, label_step = model(step, bit, duration, width)
     times = range(0, duration + 1, tick_step)
     labels = ticks.all("text")
     assert [text.text for text in labels] == [label(time, step) for time in times if time % label_step == 0]
@@ -68,21 +73,25 @@ def check_axis(page, ticks, step, duration):
         if time % label_step == 0:
             box = boxes[time // label_step]
             assert abs((box.left + box.right) / 2 - mark.left) <= 1.01
-    return "few ticks" if tick_step > step else "few labels" if label_step > step else "all"
+    thinning = "few ticks" if tick_step > step else "few labels" if label_step > step else "all"
+    return thinning, bit % tick_step == 0
 
 
 chance, seen = random.Random(1), collections.Counter()
 for hertz, count in itertools.product([1, 7, 100_000, 400_000, 33_333_333, 250_000_000], [1, 8, 37]):
+    bit = Fraction(10**9, hertz)
     mode = "--mode fast" if hertz <= 400_000 and count != 8 else ""
     options = f"--clock {hertz} --bits {('10110' * 8)[:count]} {mode} 4k7 {chance.choice(['1k', '10k'])}"
     duration = (2 * count + 1) * 10**9 // (2 * hertz)
     steps = {1, 1000, 1250, 2500, 10**9 - 1, 10**9, duration, duration + 1}
     steps |= {round(duration / 2 ** chance.uniform(0, 11)) for _ in range(8)}
     steps |= {int(float(f"{duration / 2 ** chance.uniform(0, 7):.2g}")) for _ in range(8)}
+    # These divide a bit, or only seem to if it isn't a whole number of nanoseconds.
+    steps |= {int(bit) // parts for parts in range(1, 700) if int(bit) % parts == 0}
     plain = run(options)
     for step in sorted(step for step in steps if 1 <= step <= 10**9):
         assert run(f"{options} --tick {step}n") == plain, (options, step)
         page = svg.read("bus.svg")
         first, second = (panel.one(name="ticks") for panel in page.all(name="panel"))
-        seen.update(check_axis(page, ticks, step, duration) for ticks in [first, second])
-assert len(seen) == 3 and min(seen.values()) >= 50, seen
+        seen.update(check_axis(page, ticks, step, bit, duration) for ticks in [first, second])
+assert len(seen) == 6 and min(seen.values()) >= 50, seen
