@@ -75,9 +75,15 @@ s, ms, µs and ns in which the step needs at most one decimal place: `2.5u` give
 `1250n` gives 0, 1250 ns, 2500 ns.
 
 Labels are always at least 16 pixels apart, and a fine step doesn't make the picture wider. If the step
-is too fine for them, only every 2nd, 5th, 10th or so on is labelled, whichever is the first to leave
-that room, and the ticks between are shorter. If the ticks themselves would be under 2 pixels apart,
-they're thinned out by the same series, until they aren't.
+is too fine for them, only some ticks are labelled, and the ticks between are shorter. The labels are
+then as close as that room and these rules allow:
+- If a bit lasts exactly a whole number of the ticks that are drawn, the time between labels divides a
+  bit exactly, or is a whole number of bits. So eight bits at 400 kHz with `--tick 625n` are labelled
+  0, 2500 ns, 5000 ns.
+- Otherwise, every 2nd, 5th, 10th or so on is labelled. There `--tick 300n` gives 0, 1.5 µs, 3.0 µs.
+
+If the ticks themselves would be under 2 pixels apart, only every 2nd, 5th, 10th or so on is drawn,
+whichever is the first to leave 2 pixels.
 
 ## Checking against I²C's limits
     $ tmp/main --supply 3.3 --capacitance 200p --clock 400k --bits 1011_0010 -o bus.svg --mode fast 1k 4k7

@@ -79,9 +79,9 @@ pub fn Axis.new(duration: Int, width: Int) -> Axis {
   }
 }
 
-// Has a labelled tick at every multiple of `step` if there's room. If not, it labels only every
-// 2nd, 5th, 10th, 20th or so on.
-pub fn Axis.with_step(duration: Int, width: Int, step: Step) -> Axis {
+// Has a labelled tick at every multiple of `step` if there's room. If not, it thins out the labels,
+// and then the ticks. `bit` is how long a bit lasts, if that's a whole number of nanoseconds.
+pub fn Axis.with_step(duration: Int, width: Int, step: Step, bit: Int?) -> Axis {
   require duration > 0, width > 0
   claim every tick in result.ticks { tick.time % step == 0 and 0 <= tick.time <= duration }
   claim every time in result.bare_ticks { time % step == 0 and 0 <= time <= duration }
@@ -92,23 +92,35 @@ pub fn Axis.with_step(duration: Int, width: Int, step: Step) -> Axis {
   }
 
   tick_step = visible_multiple(step, duration, width)
-  var power = tick_step
+  var label_step = 0
   loop {
-    for label_step in [power, 2 * power, 5 * power] {
-      ticks = ticks_every(label_step, step, duration, width) else continue
-      times = List.filled_by(duration / tick_step + 1, count => count * tick_step)
-      bare_ticks = times.filter(time => time % label_step != 0)
+    label_step += tick_step
+    if not suits_labels(label_step, tick_step, bit) { continue }
+    ticks = ticks_every(label_step, step, duration, width) else continue
+    times = List.filled_by(duration / tick_step + 1, count => count * tick_step)
+    bare_ticks = times.filter(time => time % label_step != 0)
 
-      // Each of those times is bare, or else has its place among the labels.
-      prove every time in times {
-        bare_ticks.has(time) or ticks[time / label_step].time == time
-      }
-
-      return Axis { duration, width, ticks, bare_ticks }
+    // Each of those times is bare, or else has its place among the labels.
+    prove every time in times {
+      bare_ticks.has(time) or ticks[time / label_step].time == time
     }
 
-    power *= 10
+    return Axis { duration, width, ticks, bare_ticks }
   }
+}
+
+// If the ticks keep in step with the bits, so do the labels. If not, they're at every tick, or
+// every 2nd, 5th, 10th, 20th or so on.
+fn suits_labels(label_step: Int, tick_step: Int, bit: Int?) -> Bool {
+  require 0 < tick_step <= label_step
+
+  if bit is some(length) and length % tick_step == 0 {
+    return length % label_step == 0 or label_step % length == 0
+  }
+
+  var count = label_step / tick_step
+  while count % 10 == 0 { count /= 10 }
+  count is 1 | 2 | 5
 }
 
 // Returns the least of 1, 2, 5, 10, 20 and so on times `step` whose ticks can be told apart.

@@ -46,7 +46,7 @@ test "a label's unit is the largest in which the step needs at most one decimal 
 }
 
 fn labels_with_step(duration: Int, step: Step) -> Text {
-  Axis.with_step(duration, 1000, step).ticks.map(tick => tick.label).join(", ")
+  Axis.with_step(duration, 1000, step, none).ticks.map(tick => tick.label).join(", ")
 }
 
 test "a chosen step has a label at each multiple, up to and including the axis's end" {
@@ -57,9 +57,9 @@ test "a chosen step has a label at each multiple, up to and including the axis's
 
 test "labels are left out only once they would be under 16 pixels apart" {
   // From "10 ns" on, a label is 35 pixels wide.
-  apart = Axis.with_step(20, 20 * 51, 1)
+  apart = Axis.with_step(20, 20 * 51, 1, none)
   expect apart.ticks.size == 21 and apart.bare_ticks == []
-  crowded = Axis.with_step(20, 20 * 50, 1)
+  crowded = Axis.with_step(20, 20 * 50, 1, none)
   expect crowded.ticks.map(tick => tick.time) == List.filled_by(11, count => 2 * count)
   expect crowded.bare_ticks == List.filled_by(10, count => 2 * count + 1)
 }
@@ -71,17 +71,33 @@ test "labels that are thinned out keep the step's unit" {
     == "0, 0.5 µs, 1.0 µs, 1.5 µs, 2.0 µs, 2.5 µs, 3.0 µs, 3.5 µs, 4.0 µs, 4.5 µs"
 }
 
+test "labels divide a bit or are whole bits apart, if a bit is a whole number of ticks" {
+  // A nanosecond is a pixel here, so labels of up to 42 pixels need 58 ns.
+  for (step, bit, label_step) in [
+    (10, 120, 60),
+    (10, 70, 70),
+    (10, 130, 130),
+    (10, 20, 60),
+    (10, 50, 100),
+    (10, 125, 100),
+    (1, 116, 58),
+    (1, 59, 100),  // The ticks that are drawn are 2 ns apart.
+  ] {
+    expect Axis.with_step(999, 999, step, bit).ticks[1].time == label_step
+  }
+}
+
 test "ticks are left out only once they would run together" {
-  expect Axis.with_step(1500, 1000, 3).bare_ticks[..3] == [3, 6, 9]
-  expect Axis.with_step(1501, 1000, 3).bare_ticks[..3] == [6, 12, 18]
-  expect Axis.with_step(1_500_000_000, 1000, 1).bare_ticks[..2] == [5_000_000, 10_000_000]
+  expect Axis.with_step(1500, 1000, 3, none).bare_ticks[..3] == [3, 6, 9]
+  expect Axis.with_step(1501, 1000, 3, none).bare_ticks[..3] == [6, 12, 18]
+  expect Axis.with_step(1_500_000_000, 1000, 1, none).bare_ticks[..2] == [5_000_000, 10_000_000]
 }
 
 test "any step gives even ticks at its multiples, and exact labels" (length: u32, size: u32) {
   duration = Int(length) * each(1, 1000) + 1
   step = Step.of(Int(size) % each(30, 10_000_000) * each(1, 100) + each(1, 100))
     else panic("it's in range")
-  axis = Axis.with_step(duration, 1000, step)
+  axis = Axis.with_step(duration, 1000, step, each(none, 12 * step))
   for tick in axis.ticks {
     expect units.parse_whole(tick.label, :second, scale: 9) == tick.time
     expect (F64(tick.left) + F64(tick.width) / 2.0 - axis.x(tick.time)).abs() <= 1.0

@@ -56,6 +56,11 @@ pub fn Bus.bit_start(self, index: Size) -> Int { @after_quarters(4 * index) }
 fn Bus.data_change(self, index: Size) -> Int { @after_quarters(4 * index + 1) }
 fn Bus.clock_release(self, index: Size) -> Int { @after_quarters(4 * index + 2) }
 
+// Returns none if a bit doesn't last a whole number of nanoseconds.
+pub fn Bus.exact_bit_length(self) -> Int? {
+  if 1_000_000_000 % @rate == 0 { 1_000_000_000 / @rate } else { none }
+}
+
 // This runs on for half a period after the last bit, so that both lines are seen to fall.
 pub fn Bus.duration(self) -> Int { @clock_release(@bits.size) }
 

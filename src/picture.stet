@@ -35,7 +35,7 @@ fn time_axis(bus: Bus, step: Step?) -> Axis {
   width = max(least_plot_width, bus.bits.size * least_bit_width)
   match step {
     none => Axis(bus.duration(), width)
-    some(chosen) => Axis.with_step(bus.duration(), width, chosen)
+    some(chosen) => Axis.with_step(bus.duration(), width, chosen, bus.exact_bit_length())
   }
 }
 

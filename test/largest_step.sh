@@ -5,10 +5,10 @@ set -e
 bits=$(yes 10 | head -n 65000 | tr -d '\n')
 draw() { "$PROGRAM" --supply 3.3 --capacitance 200p --clock 1 --bits "$bits" -o bus.svg 4k7 "$@" > out; }
 
-# The axis is 130,000.5 s long, with room for a tick every 50 ms and a label every 2.5 s.
+# The axis is 130,000.5 s long, with room for a tick every 50 ms and a label every 2 bits.
 draw --tick 1n
-test "$(grep -c ' y2="5" ' bus.svg)" = 52001
-test "$(grep -c ' y2="3" ' bus.svg)" = $((2600011 - 52001))
+test "$(grep -c ' y2="5" ' bus.svg)" = 65001
+test "$(grep -c ' y2="3" ' bus.svg)" = $((2600011 - 65001))
 
 # The last label is centered on the axis's end, and is wider than twice the usual margin.
 draw --tick 999988461n
