@@ -708,3 +708,34 @@ test "thinned labels keep in step with the bits, if the ticks do" with scenarios
     expect tick_labels()[0].starts_with("0, 1.5 µs, 3.0 µs, ")
   })
 }
+
+test "ticks that aren't one step apart say so, in the picture and on standard error"
+    with scenarios {
+  with_tool(() => {
+    expect run_command("--tick 100n {fast_bus} --clock 100000 1000") == CommandResult {
+      stdout: """
+        Pull-up  Line  Rise 30-70%   Slew rate  High after  Bits
+           1 kΩ  both     169.5 ns  7.789 V/µs      241 ns  setup met
+
+        """,
+      stderr: "pullup: ticks every 0.2 µs\n",
+    }
+
+    expect read_file("bus.svg") is some(svg) and svg.count(">ticks every 0.2 µs<") == 1
+  })
+}
+
+test "ticks that are one step apart say nothing, even if their labels are thinned out"
+    with scenarios {
+  with_tool(() => {
+    expect run_command("{each("--tick 625n", "--tick 1", "")} {fast_bus} 1000") == CommandResult {
+      stdout: """
+        Pull-up  Line  Rise 30-70%   Slew rate  High after  Bits
+           1 kΩ  both     169.5 ns  7.789 V/µs      241 ns  setup met
+
+        """,
+    }
+
+    expect read_file("bus.svg") is some(svg) and not svg.contains("ticks every")
+  })
+}
