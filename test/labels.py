@@ -29,13 +29,14 @@ COMMANDS += [
     "--supply 1.234m --capacitance 888.8n --data-capacitance 777.7n --clock 1 --bits 1 --mode fast 888.8M 1",
 ]
 
-# With a step, these give labels that only just fit, ones that are thinned out, and the longest.
+# With a step, these give labels that only just fit, ones that are thinned out, the longest, and a notice.
 COMMANDS += [
     "--supply 3.3 --capacitance 200p --clock 400k --bits 1011_0010 --tick 1531n 1k",
     "--supply 3.3 --capacitance 200p --clock 400k --bits 1011_0010 --tick 1212n 1k",
     "--supply 3.3 --capacitance 200p --clock 400k --bits 1011_0010 --tick 500n --mode fast 1k",
     "--supply 3.3 --capacitance 200p --clock 1 --bits 1 --tick 1n 1k",
     f"--supply 3.3 --capacitance 200p --clock 1 --bits {'10' * 60} --tick 999999999n 1k",
+    "--supply 3.3 --capacitance 200p --clock 1 --bits 1011_0010_11 --tick 1n --mode standard 1k",
 ]
 
 MEASURE = """

@@ -15,13 +15,14 @@ UNITS = {"s": 10**9, "ms": 10**6, "µs": 10**3, "ns": 1}
 
 
 def run(options):
-    """Returns all that a run gives, apart from its time axes."""
+    """Returns all that a run gives apart from its time axes and their notice, and its standard error."""
     command = f"-o bus.svg --supply 3.3 --capacitance 200p {options}".split()
     done = subprocess.run([os.environ["PROGRAM"], *command], capture_output=True)
     assert done.returncode in (0, 3), done
     with open("bus.svg", encoding="utf-8") as picture:
-        rest = re.sub('<g class="ticks".*?</g>', "", picture.read(), flags=re.DOTALL)
-    return done.returncode, done.stdout, done.stderr, rest
+        rest = re.sub('<g class="ticks".*?</g>|<text class="notice".*?</text>', "", picture.read(), flags=re.DOTALL)
+    assert "ticks every" not in rest
+    return (done.returncode, done.stdout, rest), done.stderr.decode()
 
 
 def label(time, step):
@@ -77,6 +78,24 @@ def check_axis(page, ticks, step, bit, duration):
     return thinning, bit % tick_step == 0
 
 
+def check_notice(page, errors, step, duration):
+    """A reader who counts divisions, going by the step or else by the notice, gets the true time."""
+    panel = page.all(name="panel")[0]
+    axis, *marks = [line.box() for line in panel.one(name="ticks").all("line")]
+    notices = page.all(name="notice")
+    assert errors == "".join(f"pullup: {notice.text}\n" for notice in notices)
+    division = step
+    if notices:
+        (notice,) = notices
+        number, unit = re.fullmatch(r"ticks every (\S+) (\S+)", notice.text).groups()
+        division = int(Fraction(number) * UNITS[unit])
+        assert division != step and f"{number} {unit}" == label(division, step)
+        assert 0 <= notice.box().top and notice.box().bottom < panel.box().top
+    assert len(marks) == duration // division + 1
+    for count, mark in enumerate(sorted(marks)):
+        assert abs(mark.left - axis.left - count * division * (axis.right - axis.left) / duration) <= 0.0051
+
+
 chance, seen = random.Random(1), collections.Counter()
 for hertz, count in itertools.product([1, 7, 100_000, 400_000, 33_333_333, 250_000_000], [1, 8, 37]):
     bit = Fraction(10**9, hertz)
@@ -88,10 +107,13 @@ for hertz, count in itertools.product([1, 7, 100_000, 400_000, 33_333_333, 250_0
     steps |= {int(float(f"{duration / 2 ** chance.uniform(0, 7):.2g}")) for _ in range(8)}
     # These divide a bit, or only seem to if it isn't a whole number of nanoseconds.
     steps |= {int(bit) // parts for parts in range(1, 700) if int(bit) % parts == 0}
-    plain = run(options)
+    plain, errors = run(options)
+    assert errors == "" and svg.read("bus.svg").all(name="notice") == []
     for step in sorted(step for step in steps if 1 <= step <= 10**9):
-        assert run(f"{options} --tick {step}n") == plain, (options, step)
+        rest, errors = run(f"{options} --tick {step}n")
+        assert rest == plain, (options, step)
         page = svg.read("bus.svg")
+        check_notice(page, errors, step, duration)
         first, second = (panel.one(name="ticks") for panel in page.all(name="panel"))
         seen.update(check_axis(page, ticks, step, bit, duration) for ticks in [first, second])
 assert len(seen) == 6 and min(seen.values()) >= 50, seen
