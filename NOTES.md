@@ -21,6 +21,7 @@ None.
    exactly.
 10. The step changes no figure, verdict or suggestion.
 11. No resistance is called ok, or offered, unless a 1 has been checked with it.
+12. With `--tick`, ticks are one step apart, or the picture says how far apart they are.
 
 ## Other rules
 - A released line rises from 0 V as 1 − e^(−t/RC). A line that's pulled down is at 0 V at once.
@@ -55,6 +56,9 @@ None.
 - A pattern of more than ten bits makes the picture wider, by 100 pixels for each bit. So
   does a time label that would stick out past the right margin, by just enough to hold it.
 - However they're thinned out, the labels' unit and decimal place go by the step that was given.
+- "ticks every …" goes to standard error once the picture is saved, and before the table. It's left out
+  if the picture itself goes there, as with `-o /dev/stderr`, since it would spoil the SVG. If it
+  can't be written there, the exit code doesn't change.
 - The picture is saved whole or not at all, but a run that's killed can leave a hidden file beside it.
 - A value whose prefix stands for the point can't have a unit after it, so `4k7Ω` is refused.
 - The table is printed only once the picture is saved.

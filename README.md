@@ -83,7 +83,8 @@ then as close as that room and these rules allow:
 - Otherwise, every 2nd, 5th, 10th or so on is labelled. There `--tick 300n` gives 0, 1.5 µs, 3.0 µs.
 
 If the ticks themselves would be under 2 pixels apart, only every 2nd, 5th, 10th or so on is drawn,
-whichever is the first to leave 2 pixels.
+whichever is the first to leave 2 pixels. A division is then longer than your step, so the top of the
+picture and standard error both say how long, written as the labels are: `ticks every 0.2 µs`.
 
 ## Checking against I²C's limits
     $ tmp/main --supply 3.3 --capacitance 200p --clock 400k --bits 1011_0010 -o bus.svg --mode fast 1k 4k7

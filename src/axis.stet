@@ -52,6 +52,8 @@ pub type Axis {
   pub readonly width: Int,
   pub readonly ticks: List<Tick>,
   pub readonly bare_ticks: List<Int>,  // the times of the ticks that have no room for a label
+  // how far apart the ticks are, if that isn't the step that was chosen
+  pub readonly notice: Text?,
 }
   claim are_apart(@ticks)
   claim have_room(@ticks)
@@ -71,7 +73,7 @@ pub fn Axis.new(duration: Int, width: Int) -> Axis {
     for step in [power, 2 * power, 5 * power] {
       if scale(step, duration, width) < F64(least_spacing) { continue }
       if ticks_every(step, step, duration, width) is some(ticks) {
-        return Axis { duration, width, ticks, bare_ticks: [] }
+        return Axis { duration, width, ticks, bare_ticks: [], notice: none }
       }
     }
 
@@ -92,6 +94,7 @@ pub fn Axis.with_step(duration: Int, width: Int, step: Step, bit: Int?) -> Axis 
   }
 
   tick_step = visible_multiple(step, duration, width)
+  notice: Text? = if tick_step == step { none } else { "ticks every {label_for(tick_step, step)}" }
   var label_step = 0
   loop {
     label_step += tick_step
@@ -105,7 +108,7 @@ pub fn Axis.with_step(duration: Int, width: Int, step: Step, bit: Int?) -> Axis 
       bare_ticks.has(time) or ticks[time / label_step].time == time
     }
 
-    return Axis { duration, width, ticks, bare_ticks }
+    return Axis { duration, width, ticks, bare_ticks, notice }
   }
 }
 

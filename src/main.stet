@@ -2,7 +2,7 @@
 import cli
 import io
 import unix { Stderr }
-import ./axis { Step }
+import ./axis { Axis }
 import ./bus { Bus }
 import ./options { Options }
 import ./picture
@@ -43,8 +43,14 @@ fn main() -> u8 {
   }
 
   // The axis is laid out with the step that was given, or with none if none was.
-  claim before picture.write(_, _, _, step, _) {
+  claim before picture.time_axis(_, step) {
     any cli.read<Options>(_, _, _, _, _) returned given { step == given.tick?.nanoseconds }
+  }
+
+  claim before picture.write(bus, _, _, axis, _) {
+    any picture.time_axis(drawn, _) returned laid_out {
+      identical(drawn, bus) and identical(axis, laid_out)
+    }
   }
 
   claim cli.read.calls.size <= 1
@@ -62,17 +68,18 @@ fn main() -> u8 {
     every report.tables(_, _, review) returned _ { (result == 3) == has_none_ok(review) }
   }
 
-  // There's no other way to print, apart from the help and the reports of errors.
+  // There's no other way to print, apart from the help, the axis's notice and the reports of
+  // errors.
   claim never uses Stdout except [io.save_or_print, print_table, cli.read, cli.report]
-  claim never uses Stderr except [print_table, cli.report, io.report]
+  claim never uses Stderr except [print_table, io.print_error, cli.report, io.report]
 
   given = options.from_command_line() catch e { return cli.report(e) }
   bus = given.bus()
   review = given.limits().map(limits => Review(bus, limits, given.pull_ups()))
   resistances = review?.resistances() else given.pull_ups()
   traces = resistances.map(resistance => Trace(bus, resistance))
-  step = given.tick?.nanoseconds
-  free_stream = save_picture(given.out.path(), bus, traces, review, step) catch e {
+  axis = picture.time_axis(bus, given.tick?.nanoseconds)
+  free_stream = save_picture(given.out.path(), bus, traces, review, axis) catch e {
     return io.report(1, "pullup: can't save the picture: {e}")
   }
 
@@ -85,13 +92,25 @@ fn main() -> u8 {
 
 type Stream = stdout | stderr
 
-// Returns the stream that's left for the table. If `out` is the file or pipe that standard output
-// goes to, a table there would spoil the picture. A terminal or /dev/null keeps nothing to spoil.
-fn save_picture(out: Path, bus: Bus, traces: [Trace], review: Review?, step: Step?) -> Stream {
-  // This is asked first, since a save replaces the file.
-  takes_stdout = io.stat(out)?.kind != :char_device and io.is_same_file(out, "/dev/stdout")
-  io.save_or_print(out, add => picture.write(bus, traces, review, step, add))
+// Returns the stream that's left for the table.
+fn save_picture(out: Path, bus: Bus, traces: [Trace], review: Review?, axis: Axis) -> Stream {
+  // These are asked first, since a save replaces the file.
+  takes_stdout = would_spoil(out, "/dev/stdout")
+  notice = if axis.notice is some(words) and not would_spoil(out, "/dev/stderr") {
+    words
+  } else {
+    none
+  }
+
+  io.save_or_print(out, add => picture.write(bus, traces, review, axis, add))
+  if notice is some(words) { io.print_error("pullup: {words}") }
   if takes_stdout { :stderr } else { :stdout }
+}
+
+// If `out` is the file or pipe that a stream goes to, text there would spoil the picture. A
+// terminal or /dev/null keeps nothing to spoil.
+fn would_spoil(out: Path, stream: Path) -> Bool {
+  io.stat(out)?.kind != :char_device and io.is_same_file(out, stream)
 }
 
 fn print_table(text: Str, stream: Stream) {

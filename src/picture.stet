@@ -17,6 +17,7 @@ const right_margin = 60
 const least_plot_width = 1000
 const least_bit_width = 100
 const header_height = 88
+const notice_left = 200
 
 // A mode adds a line to the header, and one above each panel.
 const line_height = 20
@@ -31,7 +32,7 @@ const axis_top = cell_top + cell_height + 6
 const panel_height = axis_top + 40
 
 // A long pattern makes the picture wider, so that its bits stay readable.
-fn time_axis(bus: Bus, step: Step?) -> Axis {
+pub fn time_axis(bus: Bus, step: Step?) -> Axis {
   width = max(least_plot_width, bus.bits.size * least_bit_width)
   match step {
     none => Axis(bus.duration(), width)
@@ -40,9 +41,7 @@ fn time_axis(bus: Bus, step: Step?) -> Axis {
 }
 
 // Passes the file to `add` a panel at a time.
-pub fn write<E>(bus: Bus, traces: [Trace], review: Review?, step: Step?, add: fn([u8]) fails E) {
-  axis = time_axis(bus, step)
-
+pub fn write<E>(bus: Bus, traces: [Trace], review: Review?, axis: Axis, add: fn([u8]) fails E) {
   // The very longest labels can stick out past the margin.
   last_tick = axis.ticks.last() else panic("there's always a tick at 0")
   width = left_margin + max(axis.width + right_margin, last_tick.left + last_tick.width)
@@ -51,7 +50,7 @@ pub fn write<E>(bus: Bus, traces: [Trace], review: Review?, step: Step?, add: fn
   opening: Html = """
     <svg xmlns="http://www.w3.org/2000/svg" width="{width}" height="{height}" viewBox="0 0 {width} {height}" font-family="DejaVu Sans, Verdana, sans-serif" font-size="11" fill="{css(palette.ink)}">
     <rect width="{width}" height="{height}" fill="{css(palette.paper)}"/>
-    {header(bus, review)}
+    {header(bus, review)}{notice(axis)}
 
     """
   add(opening.xml())
@@ -84,6 +83,15 @@ fn header(bus: Bus, review: Review?) -> Html {
     <text x="{page_margin}" y="30" font-size="18" font-weight="bold">Pull-up rise</text>
     <text x="{page_margin}" y="50" font-size="13" fill="{css(palette.faint_ink)}">{supply} supply · {loads} · {rate} clock · {bus.setup} ns setup window</text>
     {rest}
+    """
+}
+
+// This goes beside the title, where it's in view however wide the picture is.
+fn notice(axis: Axis) -> Html {
+  words = axis.notice else return ""
+
+  """
+    <text class="notice" x="{notice_left}" y="30" font-size="13" font-weight="bold">{words}</text>
     """
 }
 

@@ -58,3 +58,19 @@ assert (saved.returncode, saved.stderr) == (3, b"")
 assert saved.stdout.startswith(table + b"\nPull-up") and saved.stdout.endswith(b"fit: none\n")
 done = subprocess.run([*checked, "-o", "/dev/stdout"], capture_output=True)
 assert (done.returncode, done.stdout, done.stderr) == (3, pathlib.Path("bus.svg").read_bytes(), saved.stdout)
+
+# The notice for thinned ticks goes to standard error, unless it would spoil the picture there.
+thinned, notice = [*BUS, "--tick", "1n"], b"pullup: ticks every 50 ns\n"
+saved = subprocess.run([*thinned, "-o", "bus.svg"], check=True, capture_output=True)
+assert (saved.stdout, saved.stderr) == (table, notice)
+picture = pathlib.Path("bus.svg").read_bytes()
+for out, expected in [("/dev/stdout", (picture, notice + table)), ("/dev/stderr", (table, picture))]:
+    done = subprocess.run([*thinned, "-o", out], check=True, capture_output=True)
+    assert (done.stdout, done.stderr) == expected, out
+
+# A notice that's lost changes neither the table nor the exit code.
+reader, closed_pipe = os.pipe()
+os.close(reader)
+for errors in [closed_pipe, *([open("/dev/full", "wb")] if os.path.exists("/dev/full") else [])]:
+    done = subprocess.run([*thinned, "-o", "bus.svg"], stdout=subprocess.PIPE, stderr=errors)
+    assert (done.returncode, done.stdout) == (0, table), errors
