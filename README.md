@@ -70,9 +70,9 @@ driver, give a mode. NOTES.md has the rest of the model.
 
 ## Choosing the time axis's step
 With `--tick`, each axis has a labelled tick at 0 and at every multiple of the step, up to and including
-its end. So at 400 kHz, `--tick 2.5u` puts one at the start of each bit. The labels use the largest of
-s, ms, µs and ns in which the step needs at most one decimal place: `2.5u` gives 0, 2.5 µs, 5.0 µs, and
-`1250n` gives 0, 1250 ns, 2500 ns.
+its end, if there's room. So at 400 kHz, `--tick 2.5u` puts one at the start of each bit. The labels use
+the largest of s, ms, µs and ns in which the step needs at most one decimal place: `2.5u` gives 0,
+2.5 µs, 5.0 µs, and `1250n` on four bits gives 0, 1250 ns, 2500 ns.
 
 Labels are always at least 16 pixels apart, and a fine step doesn't make the picture wider. If the step
 is too fine for them, only some ticks are labelled, and the ticks between are shorter. The labels are
@@ -173,6 +173,10 @@ The time axis, as it's laid out before it's drawn:
   for each spacing that it tries.
 - With a chosen step, there are ticks only at its multiples, from 0 to the axis's end. Every one of
   those has a tick, unless they'd be under 2 pixels apart.
+- Those ticks are evenly spaced. The axis has a "ticks every" notice exactly when they aren't one step
+  apart, and the notice gives the time between them exactly.
+- If the bit length that the axis is given is a whole number of ticks, the labels are evenly spaced, by
+  a time that divides a bit or is a whole number of bits.
 
 The whole run:
 - The code that draws the picture and the code that writes the tables are given the same results, one
@@ -183,8 +187,8 @@ The whole run:
   the help. Of those two codes, it's 3 exactly when there's a mode and no resistance is ok.
 
 These are only tested:
-- Reading the options, giving each line its load, and the defaults, including each mode's sink limit
-  and fastest clock.
+- Reading the options, refusing a split pattern, giving each line its load, and the defaults,
+  including each mode's sink limit and fastest clock.
 - That a run in which nothing goes wrong exits with 0 or 3, and not with some other code.
 - That the E24 list is right, that the suggestion is the middle value, how the runs are listed, the
   order of the failed checks, and which value is shown when nothing fits. test/modes.py compares
@@ -199,10 +203,11 @@ These are only tested:
   in the legend's colors, and that its time and voltage labels are right and apart. test/picture.py
   measures the file in page coordinates: to the nanosecond for fast clocks, and to about 0.01 pixel
   for those from 1 Hz to 400 kHz.
-- That each panel's axis uses the step that you gave, that each label sits under its tick, which ticks
-  are labelled or thinned out, and the labels' unit. test/ticks.py compares these with a model of its
-  own, and checks that the tables, the exit code and the rest of the picture are the same as without
-  `--tick`.
+- That each panel's axis uses the step that you gave and the true length of a bit, that each label sits
+  under its tick, that no more labels or ticks are thinned out than the rules ask, and the labels' unit.
+  Also that the notice appears once in the picture and once on standard error. test/ticks.py compares
+  these with a model of its own, and checks that the tables, the exit code and the rest of the picture
+  are the same as without `--tick`.
 - That no text overlaps or is cut off in a real font. test/labels.py has Chromium lay out a few
   crowded pictures, and is skipped if there's no Chromium. The scripts need python3.
 

@@ -63,6 +63,14 @@ spec fn Axis.has_tick_at(self, time: Int) -> Bool {
   @bare_ticks.has(time) or any tick in @ticks { tick.time == time }
 }
 
+// There's a tick at each multiple of `division`, and at no other time.
+spec fn Axis.has_ticks_every(self, division: Int) -> Bool {
+  division > 0
+    and (every count in 0..=@duration / division { @has_tick_at(count * division) })
+    and (every tick in @ticks { tick.time % division == 0 })
+    and every time in @bare_ticks { time % division == 0 }
+}
+
 // Uses the smallest step of 1, 2 or 5 times a power of ten whose labels fit. A step that's longer
 // than the axis always does, since it has only the tick at 0.
 pub fn Axis.new(duration: Int, width: Int) -> Axis {
@@ -93,11 +101,26 @@ pub fn Axis.with_step(duration: Int, width: Int, step: Step, bit: Int?) -> Axis 
     every count in 0..=duration / step { result.has_tick_at(count * step) }
   }
 
+  // Ticks are one step apart, or else the notice says how far apart they are.
+  spec division = visible_multiple(step, duration, width)
+  claim result.duration == duration and result.has_ticks_every(division)
+  claim match result.notice {
+    none => division == step
+    some(words) => division != step and words == "ticks every {label_for(division, step)}"
+  }
+
+  // If the ticks keep in step with the bits, so do the labels.
+  claim if bit is some(length) and length % division == 0 and result.ticks.get(1) is some(second) {
+    (length % second.time == 0 or second.time % length == 0)
+      and every count, tick in result.ticks { tick.time == count * second.time }
+  }
+
   tick_step = visible_multiple(step, duration, width)
   notice: Text? = if tick_step == step { none } else { "ticks every {label_for(tick_step, step)}" }
-  var label_step = 0
+  var spacing = 0  // in ticks
   loop {
-    label_step += tick_step
+    spacing += 1
+    label_step = spacing * tick_step
     if not suits_labels(label_step, tick_step, bit) { continue }
     ticks = ticks_every(label_step, step, duration, width) else continue
     times = List.filled_by(duration / tick_step + 1, count => count * tick_step)
@@ -163,6 +186,8 @@ fn ticks_every(interval: Int, step: Int, duration: Int, width: Int) -> List<Tick
 
   var ticks = List<Tick>()
   for count in 0..=duration / interval {
+    invariant every tick in ticks { is_exact(tick.label, tick.time) }
+
     time = count * interval
     label = label_for(time, step)
     label_width = label.char_count() * char_width

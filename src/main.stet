@@ -55,6 +55,14 @@ fn main() -> u8 {
 
   claim cli.read.calls.size <= 1
 
+  // Standard error gets the picture's own notice, at most once.
+  claim io.print_error.calls.size <= 1
+  claim before io.print_error(text) {
+    any picture.write(_, _, _, axis, _) returned _ {
+      axis.notice is some(words) and text == "pullup: {words}"
+    }
+  }
+
   // The table is printed only once the picture is saved, and 0 or 3 means that both were written.
   claim before print_table(_, _) { io.save_or_print returned _ }
   claim before print_table(text, _) {
