@@ -39,7 +39,6 @@ pub proof fn passing_one_has_time(bus: Bus, resistance: Ohms) {
 
   passes_exactly_within_budget(bus, resistance)
   if bus.bits.find(true) is some(first) {
-    prove is_one(bus, first) and not is_one(bus, first - 1)
     prove bus.quarter(4 * first + 2) - bus.quarter(4 * first + 1) <= 250_000_000.ceil_div(bus.rate)
   }
 }
