@@ -1,7 +1,10 @@
 # Notes
 
 ## Open questions about the spec
-None.
+1. Should a pattern of zeros be checked with a 1 in every place? For now it's the pattern `1` alone, as
+   the ticket says. Where a quarter of a period isn't a whole number of nanoseconds, a later 1 can have
+   1 ns less. So with `--supply 3.3 --capacitance 100p --clock 375k --setup 667n --mode fast`, 1 kΩ is
+   ok for `--bits 000` and fails bits for `--bits 001`.
 
 ## Rules that must always hold
 1. A line is high only once it has reached 70% of supply, and low only at or below 30%. Anything in
