@@ -121,6 +121,10 @@ Zeros never make the data line rise, so by themselves they'd pass a pull-up that
 of real data. That's why a 1 is always checked. The first table and the waveforms still show the
 pattern that you gave, so "setup met" there can go with "fails bits".
 
+That check uses the pattern `1` alone. Where a quarter of a period isn't a whole number of nanoseconds,
+a later 1 can have 1 ns less. So with `--supply 3.3 --capacitance 100p --clock 375k --setup 667n --mode
+fast`, 1 kΩ is ok for `--bits 000` and fails bits for `--bits 001`.
+
 A figure at its limit passes, and so does a current within a billionth of it. The first table and the
 waveforms are for the nominal values. The picture names the mode, its limits, the tolerance and the
 suggestion at the top, and each panel's heading has its result.
