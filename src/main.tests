@@ -2,14 +2,42 @@
 import server/scenarios { CommandResult, check_all_or_nothing, read_file, run_command, write_file }
 import ./bus { usual_setup }
 
-// A later use of an option overrides the one here.
-const fast_bus = "--supply 3.3 --capacitance 200p --clock 400k --bits 1011_0010 -o bus.svg"
-
 fn with_tool(scene: fn()) { scenarios.run(main, autostart: false, scene) }
+
+// Returns the options that every run needs, each of them once. A test names what's different about
+// its bus, and passes `bits: none` if it writes the pattern itself.
+fn bus_options(
+  supply: Str = "3.3",
+  capacitance: Str = "200p",
+  clock: Str = "400k",
+  bits: Str? = "1011_0010",
+  out: Str = "bus.svg",
+) -> Text {
+  options = "--supply {supply} --capacitance {capacitance} --clock {clock} -o {out}"
+  if bits is some(pattern) { "--bits {pattern} {options}" } else { options }
+}
+
+const usual_bus = bus_options()
+
+fn saved_picture() -> Text { read_file("bus.svg") else panic("there's no picture") }
+
+// Returns each piece of `text` that follows `opening`, as far as the next `closing`.
+fn each_between(text: Str, opening: Str, closing: Str) -> List<Text> {
+  text.split_text(opening).list()[1..].map(rest => rest.cut_text(closing).0.text())
+}
+
+// Returns what the picture's tooltips say, in order.
+fn tooltips() -> List<Text> { each_between(saved_picture(), "<title>", "<") }
+
+// Returns the labels on each panel's time axis.
+fn tick_labels() -> List<Text> {
+  each_between(saved_picture(), `class="ticks"`, "</g>")
+    .map(axis => each_between(axis, `"spacingAndGlyphs">`, "<").join(", "))
+}
 
 test "the table has a row for each resistance" with scenarios {
   with_tool(() => {
-    expect run_command("{fast_bus} 1k 4k7 10k") == CommandResult {
+    expect run_command("{usual_bus} 1k 4k7 10k") == CommandResult {
       stdout: """
         Pull-up  Line  Rise 30-70%    Slew rate  High after  Bits
            1 kΩ  both     169.5 ns   7.789 V/µs      241 ns  setup met
@@ -23,7 +51,7 @@ test "the table has a row for each resistance" with scenarios {
 
 test "lines with different loads each have a row" with scenarios {
   with_tool(() => {
-    expect run_command("{fast_bus} --data-capacitance 400p 4k7") == CommandResult {
+    expect run_command("{usual_bus} --data-capacitance 400p 4k7") == CommandResult {
       stdout: """
         Pull-up  Line   Rise 30-70%    Slew rate  High after  Bits
          4.7 kΩ  clock     796.5 ns   1.657 V/µs     1132 ns  3 violated
@@ -39,15 +67,17 @@ test "the setup window follows the clock rate, unless it's given" with scenarios
   expect rates.map(rate => Int(usual_setup(rate))) == [250, 250, 100, 100, 50, 50, 10]
   with_tool(() => {
     for (rate, setup) in [("100k", 250), ("400k", 100), ("1M", 50), ("3.4M", 10)] {
-      expect run_command("{fast_bus} --clock {rate} 1k").exit_code == 0
-      expect read_file("bus.svg") is some(svg) and svg.contains(" {setup} ns setup window<")
+      expect run_command("{bus_options(clock: rate)} 1k").exit_code == 0
+      expect saved_picture().contains(" {setup} ns setup window<")
     }
 
-    expect run_command("{fast_bus} --setup 625n 1k").stdout.contains("setup met")
-    expect run_command("{fast_bus} --setup 0.626us 1k").stdout.contains("3 violated")
+    expect run_command("{usual_bus} --setup 625n 1k").stdout.contains("setup met")
+    expect run_command("{usual_bus} --setup 0.626us 1k").stdout.contains("3 violated")
   })
 }
 
+// In this test and the next, the option that's being tried comes last, so it replaces the usual
+// one.
 test "a bad value is refused by name" with scenarios {
   with_tool(() => {
     for (option, value) in [
@@ -62,13 +92,13 @@ test "a bad value is refused by name" with scenarios {
       ("--setup", "0.5n"),
       ("--setup", "250"),
     ] {
-      result = run_command("{fast_bus} {option} {value} 1k")
+      result = run_command("{usual_bus} {option} {value} 1k")
       expect result.exit_code == 2 and result.stdout == ""
       expect result.stderr.starts_with("pullup: {option} must be ")
     }
 
-    expect run_command("{fast_bus} 0").stderr.starts_with("pullup: RESISTANCE must be ")
-    expect run_command(fast_bus) == CommandResult {
+    expect run_command("{usual_bus} 0").stderr.starts_with("pullup: RESISTANCE must be ")
+    expect run_command(usual_bus) == CommandResult {
       exit_code: 2,
       stderr: "pullup: too few arguments for RESISTANCE...: expected at least 1 (see --help)\n",
     }
@@ -90,16 +120,16 @@ test "each end of a range is accepted, and a value just past it is refused" with
       ("--clock", "250M", "250000001"),
       ("--setup", "1s", "1000000001n"),
     ] {
-      expect run_command("{fast_bus} 1k {option} {end}").exit_code == 0
-      expect run_command("{fast_bus} 1k {option} {past}").exit_code == 2
+      expect run_command("{usual_bus} 1k {option} {end}").exit_code == 0
+      expect run_command("{usual_bus} 1k {option} {past}").exit_code == 2
     }
   })
 }
 
 test "the picture has a panel for each resistance" with scenarios {
   with_tool(() => {
-    expect run_command("{fast_bus} 1k 4k7").exit_code == 0
-    svg = read_file("bus.svg") else panic("there's no picture")
+    expect run_command("{usual_bus} 1k 4k7").exit_code == 0
+    svg = saved_picture()
     expect svg.starts_with("<svg ") and svg.ends_with("</svg>\n")
     expect svg.count(`class="panel"`) == 2 and svg.count(`class="curve"`) == 4
     expect svg.contains(">1 kΩ<") and svg.contains(">4.7 kΩ<")
@@ -108,7 +138,7 @@ test "the picture has a panel for each resistance" with scenarios {
 
 test "a picture that can't be saved is an error" with scenarios {
   with_tool(() => {
-    expect run_command("{fast_bus} -o missing/bus.svg 1k") == CommandResult {
+    expect run_command("{bus_options(out: "missing/bus.svg")} 1k") == CommandResult {
       exit_code: 1,
       stderr: "pullup: can't save the picture: \"missing/bus.svg\": no such file or folder\n",
     }
@@ -118,33 +148,27 @@ test "a picture that can't be saved is an error" with scenarios {
 test "a kill, a power cut or a failing disk leaves the old picture or the new one" with scenarios {
   with_tool(() => {
     write_file("bus.svg", "the old picture")
-    check_all_or_nothing("{fast_bus} --bits 10 1k 4k7")
+    check_all_or_nothing("{bus_options(bits: "10")} 1k 4k7")
   })
-}
-
-// Returns what the picture's tooltips say, in order.
-fn tooltips() -> List<Text> {
-  svg = read_file("bus.svg") else panic("there's no picture")
-  svg.split_text("<title>").list()[1..].map(rest => rest.cut('<').0.text())
 }
 
 test "an edge is marked only if it crosses its threshold" with scenarios {
   with_tool(() => {
-    expect run_command("{fast_bus} --bits 1 1k").exit_code == 0
+    expect run_command("{bus_options(bits: "1")} 1k").exit_code == 0
     expect tooltips() == ["high at 1491 ns", "low at 2500 ns", "high at 866 ns", "low at 3125 ns"]
-    expect run_command("{fast_bus} --bits 1 10k").exit_code == 0
+    expect run_command("{bus_options(bits: "1")} 10k").exit_code == 0
     expect tooltips() == ["low at 2500 ns", "high at 3033 ns", "low at 3125 ns"]
-    expect run_command("{fast_bus} --bits 1 1M").exit_code == 0
+    expect run_command("{bus_options(bits: "1")} 1M").exit_code == 0
     expect tooltips() == []
   })
 }
 
 test "the picture marks the bits that the table counts" with scenarios {
   with_tool(() => {
-    result = run_command("{fast_bus} --bits 11110 --data-capacitance 6n 1k 10k")
+    result = run_command("{bus_options(bits: "11110")} --data-capacitance 6n 1k 10k")
     expect result.stdout.contains("2 violated, 1 misread") and result.stdout.contains("5 unclocked")
-    svg = read_file("bus.svg") else panic("there's no picture")
-    verdicts = svg.split_text(`class="bit `).list()[1..].map(rest => rest.cut('"').0.text())
+    svg = saved_picture()
+    verdicts = each_between(svg, `class="bit `, `"`)
     expect verdicts[..5] == ["misread", "violated", "violated", "met", "met"]
     expect verdicts[5..] == List.filled(5, "unclocked".text())
     expect svg.count(`class="window"`) == 5
@@ -153,7 +177,7 @@ test "the picture marks the bits that the table counts" with scenarios {
 
 test "a mode adds a table of checks" with scenarios {
   with_tool(() => {
-    expect run_command("{fast_bus} --mode fast 1000 4700 10000") == CommandResult {
+    expect run_command("{usual_bus} --mode fast 1000 4700 10000") == CommandResult {
       stdout: """
         Pull-up  Line  Rise 30-70%    Slew rate  High after  Bits
            1 kΩ  both     169.5 ns   7.789 V/µs      241 ns  setup met
@@ -176,7 +200,7 @@ test "a mode adds a table of checks" with scenarios {
 
 test "a low supply has a lower sink limit, and a current that's at it passes" with scenarios {
   with_tool(() => {
-    bus = "{fast_bus} --supply 1.8 --capacitance 450p --bits 0110"
+    bus = bus_options(supply: "1.8", capacitance: "450p", bits: "0110")
     expect run_command("{bus} --mode fast 719 720") == CommandResult {
       stdout: """
         Pull-up  Line  Rise 30-70%   Slew rate  High after  Bits
@@ -198,20 +222,21 @@ test "a low supply has a lower sink limit, and a current that's at it passes" wi
 
 test "if no resistance is ok, everything is written and the exit code is 3" with scenarios {
   with_tool(() => {
-    result = run_command("{fast_bus} --mode fast 100 4k7")
+    result = run_command("{usual_bus} --mode fast 100 4k7")
     expect result.exit_code == 3 and result.stderr == ""
     expect result.stdout.contains("fails sink\n") and result.stdout.contains("fails rise, high\n")
-    expect read_file("bus.svg") is some(svg) and svg.ends_with("</svg>\n")
-    expect run_command("{fast_bus} --mode fast -o missing/bus.svg 4k7").exit_code == 1
+    expect saved_picture().ends_with("</svg>\n")
+    expect run_command("{bus_options(out: "missing/bus.svg")} --mode fast 4k7").exit_code == 1
   })
 }
 
 test "a clock that's too fast for its mode is refused" with scenarios {
   with_tool(() => {
     for (mode, fastest) in [("standard", 100_000), ("fast", 400_000), ("fast-plus", 1_000_000)] {
-      command = "{fast_bus} --capacitance 100p --mode {mode} 1k"
-      expect run_command("{command} --clock {fastest}").exit_code == 0
-      expect run_command("{command} --clock {fastest + 1}") == CommandResult {
+      at_limit = bus_options(capacitance: "100p", clock: "{fastest}")
+      too_fast = bus_options(capacitance: "100p", clock: "{fastest + 1}")
+      expect run_command("{at_limit} --mode {mode} 1k").exit_code == 0
+      expect run_command("{too_fast} --mode {mode} 1k") == CommandResult {
         exit_code: 2,
         stderr: "pullup: --clock is too fast for that --mode (see --help)\n",
       }
@@ -221,9 +246,9 @@ test "a clock that's too fast for its mode is refused" with scenarios {
 
 test "the sink limit can be replaced, and the checks allow for a tolerance" with scenarios {
   with_tool(() => {
-    bus = "{fast_bus} --supply 5 --capacitance 100p --data-capacitance 220p --clock 900000"
+    bus = bus_options(supply: "5", capacitance: "100p", clock: "900000")
     limits = "--mode fast-plus --sink 10m --tolerance 1"
-    expect run_command("{bus} {limits} 100 470 680") == CommandResult {
+    expect run_command("{bus} --data-capacitance 220p {limits} 100 470 680") == CommandResult {
       stdout: """
         Pull-up  Line   Rise 30-70%   Slew rate  High after  Bits
           100 Ω  clock     8.473 ns    236 V/µs       13 ns  setup met
@@ -245,15 +270,15 @@ test "the sink limit can be replaced, and the checks allow for a tolerance" with
         """,
     }
 
-    expect run_command("{fast_bus} --supply 1.8 --mode fast --sink 3mA 510").exit_code == 0
+    expect run_command("{bus_options(supply: "1.8")} --mode fast --sink 3mA 510").exit_code == 0
   })
 }
 
 test "a resistance that meets setup can still fail its bits within the tolerance" with scenarios {
   with_tool(() => {
-    bus = "{fast_bus} --capacitance 300p --data-capacitance 100p --clock 100000 --bits 1010"
+    bus = bus_options(capacitance: "300p", clock: "100000", bits: "1010")
     limits = "--setup 2880n --mode standard --tolerance 5"
-    expect run_command("{bus} {limits} 1600 1800 2700") == CommandResult {
+    expect run_command("{bus} --data-capacitance 100p {limits} 1600 1800 2700") == CommandResult {
       stdout: """
         Pull-up  Line   Rise 30-70%   Slew rate  High after  Bits
          1.6 kΩ  clock     406.7 ns  3.246 V/µs      578 ns  setup met
@@ -281,7 +306,7 @@ test "a sink limit or a tolerance is refused without a mode" with scenarios {
   with_tool(() => {
     resistances = each("1k", "")
     for (option, value) in [("--sink", "6m"), ("--tolerance", "5"), ("--tolerance", "0")] {
-      expect run_command("{fast_bus} {option} {value} {resistances}")
+      expect run_command("{usual_bus} {option} {value} {resistances}")
         == CommandResult { exit_code: 2, stderr: "pullup: {option} needs --mode (see --help)\n" }
     }
 
@@ -291,7 +316,7 @@ test "a sink limit or a tolerance is refused without a mode" with scenarios {
 
 test "a sink limit and a tolerance are accepted up to the ends of their ranges" with scenarios {
   with_tool(() => {
-    command = "{fast_bus} --capacitance 10p --mode fast 10k"
+    command = "{bus_options(capacitance: "10p")} --mode fast 10k"
     for (option, end, past) in [
       ("--sink", "0.5m", "0.499m"),
       ("--sink", "1A", "1.001"),
@@ -307,7 +332,7 @@ test "a sink limit and a tolerance are accepted up to the ends of their ranges" 
 
 test "a tolerance reaches past the range of resistances that can be given" with scenarios {
   with_tool(() => {
-    result = run_command("{fast_bus} --capacitance 1u --mode fast --tolerance 20 1 1G")
+    result = run_command("{bus_options(capacitance: "1u")} --mode fast --tolerance 20 1 1G")
     expect result.exit_code == 3
     expect result.stdout.contains(
       "1 Ω  1.017 µs        0 ns   3.625 A  fails rise, high, sink, bits\n"
@@ -319,7 +344,7 @@ test "a tolerance reaches past the range of resistances that can be given" with 
 test "the values that fit are listed in runs, whatever was given" with scenarios {
   with_tool(() => {
     // With so little load, rounding decides which values meet this window.
-    command = "{fast_bus} --capacitance 2p --data-capacitance 1.9p --setup 626n --mode fast"
+    command = "{bus_options(capacitance: "2p")} --data-capacitance 1.9p --setup 626n --mode fast"
     for (resistance, exit_code) in [("1k", 3), ("6k2", 3), ("6k8", 0)] {
       result = run_command("{command} {resistance}")
       expect result.exit_code == exit_code
@@ -334,14 +359,14 @@ test "the values that fit are listed in runs, whatever was given" with scenarios
 
 test "a resistance can be ok though no E24 value fits" with scenarios {
   with_tool(() => {
-    result = run_command("{fast_bus} --capacitance 360p --mode fast 976")
+    result = run_command("{bus_options(capacitance: "360p")} --mode fast 976")
     expect result.exit_code == 0 and result.stdout.ends_with("  ok\n\nE24 values that fit: none\n")
   })
 }
 
 test "with no resistances, the suggestion is drawn and tabulated" with scenarios {
   with_tool(() => {
-    bus = "{fast_bus} --capacitance 100p --clock 100000"
+    bus = bus_options(capacitance: "100p", clock: "100000")
     expect run_command("{bus} --mode standard --tolerance 5") == CommandResult {
       stdout: """
         Pull-up  Line  Rise 30-70%   Slew rate  High after  Bits
@@ -357,15 +382,15 @@ test "with no resistances, the suggestion is drawn and tabulated" with scenarios
         """,
     }
 
-    svg = read_file("bus.svg") else panic("there's no picture")
+    svg = saved_picture()
     expect svg.count(`class="panel"`) == 1 and svg.contains(">3 kΩ<")
   })
 }
 
 test "if nothing fits either, it shows the smallest value that passes sink" with scenarios {
   with_tool(() => {
-    bus = "{fast_bus} --capacitance 400p --bits 1011 --mode fast"
-    expect run_command(bus) == CommandResult {
+    bus = bus_options(capacitance: "400p", bits: "1011")
+    expect run_command("{bus} --mode fast") == CommandResult {
       exit_code: 3,
       stdout: """
         Pull-up  Line  Rise 30-70%   Slew rate  High after  Bits
@@ -380,45 +405,36 @@ test "if nothing fits either, it shows the smallest value that passes sink" with
         """,
     }
 
-    for (options, smallest) in [
-      ("--tolerance 5", "1.1 kΩ"),
-      ("--supply 1k --sink 0.5m --tolerance 20", "2.7 MΩ"),
-      ("--supply 1m --capacitance 1u", "10 Ω"),
+    for (supply, capacitance, limits, smallest) in [
+      ("3.3", "400p", "--tolerance 5", "1.1 kΩ"),
+      ("1k", "400p", "--sink 0.5m --tolerance 20", "2.7 MΩ"),
+      ("1m", "1u", "", "10 Ω"),
     ] {
-      result = run_command("{bus} {options}")
+      result = run_command("{bus_options(supply, capacitance, bits: "1011")} --mode fast {limits}")
       expect result.exit_code == 3 and result.stdout.count(" {smallest}  ") == 2
-      expect read_file("bus.svg") is some(svg) and svg.contains(">{smallest}<")
+      expect saved_picture().contains(">{smallest}<")
     }
   })
 }
 
 test "the picture names the mode, its limits, the tolerance and the suggestion" with scenarios {
   with_tool(() => {
-    expect run_command("{fast_bus} --mode fast --sink 6m --tolerance 0.1 1k").exit_code == 0
-    svg = read_file("bus.svg") else panic("there's no picture")
+    expect run_command("{usual_bus} --mode fast --sink 6m --tolerance 0.1 1k").exit_code == 0
+    svg = saved_picture()
     expect svg.contains(
       ">I²C fast mode · rise ≤ 300 ns · clock high ≥ 600 ns · sink ≤ 6 mA · 0.1% tolerance · <"
     )
     expect svg.contains(">suggested 910 Ω<")  // There are 13 values from 510 Ω to 1.6 kΩ.
-    expect run_command("{fast_bus} --mode fast-plus --capacitance 1n").exit_code == 3
-    expect read_file("bus.svg") is some(other)
-      and other.contains(">I²C fast-plus mode · ")
-      and other.contains(" · 0% tolerance · ")
-      and other.contains(">no E24 value fits<")
-  })
-}
-
-// Returns the labels on each panel's time axis.
-fn tick_labels() -> List<Text> {
-  svg = read_file("bus.svg") else panic("there's no picture")
-  svg.split_text(`class="ticks"`).list()[1..].map(axis => {
-    axis.split_text(`"spacingAndGlyphs">`).list()[1..].map(rest => rest.cut('<').0).join(", ")
+    expect run_command("{bus_options(capacitance: "1n")} --mode fast-plus").exit_code == 3
+    other = saved_picture()
+    expect other.contains(">I²C fast-plus mode · ") and other.contains(" · 0% tolerance · ")
+    expect other.contains(">no E24 value fits<")
   })
 }
 
 test "each panel has a label at every multiple of the step" with scenarios {
   with_tool(() => {
-    expect run_command("--tick {each("2.5u", "2u5", "2500ns")} {fast_bus} 1000 4700 10000")
+    expect run_command("--tick {each("2.5u", "2u5", "2500ns")} {usual_bus} 1000 4700 10000")
       == CommandResult {
         stdout: """
           Pull-up  Line  Rise 30-70%    Slew rate  High after  Bits
@@ -436,7 +452,7 @@ test "each panel has a label at every multiple of the step" with scenarios {
 
 test "a step that needs two decimal places is labelled in a smaller unit" with scenarios {
   with_tool(() => {
-    bus = "{fast_bus} --capacitance 100p --data-capacitance 400p --bits 1011"
+    bus = "{bus_options(capacitance: "100p", bits: "1011")} --data-capacitance 400p"
     expect run_command("--tick 1250ns {bus} 1k 2200") == CommandResult {
       stdout: """
         Pull-up  Line   Rise 30-70%   Slew rate  High after  Bits
@@ -448,14 +464,13 @@ test "a step that needs two decimal places is labelled in a smaller unit" with s
         """,
     }
 
-    labels = "0, 1250 ns, 2500 ns, 3750 ns, 5000 ns, 6250 ns, 7500 ns, 8750 ns, 10000 ns, 11250 ns"
-    expect tick_labels() == [labels, labels]
+    expect tick_labels() == [every_half_bit, every_half_bit]
   })
 }
 
 test "a step works with a mode" with scenarios {
   with_tool(() => {
-    expect run_command("--tick 3u {fast_bus} --bits 1011 --mode fast --tolerance 5")
+    expect run_command("--tick 3u {bus_options(bits: "1011")} --mode fast --tolerance 5")
       == CommandResult {
         stdout: """
           Pull-up  Line  Rise 30-70%   Slew rate  High after  Bits
@@ -477,7 +492,7 @@ test "a step works with a mode" with scenarios {
 
 test "a step that's longer than the axis leaves only the tick at 0" with scenarios {
   with_tool(() => {
-    expect run_command("--tick 1 {fast_bus} --bits 1011 --mode fast 4700") == CommandResult {
+    expect run_command("--tick 1 {bus_options(bits: "1011")} --mode fast 4700") == CommandResult {
       exit_code: 3,
       stdout: """
         Pull-up  Line  Rise 30-70%   Slew rate  High after  Bits
@@ -499,7 +514,7 @@ test "a step that's longer than the axis leaves only the tick at 0" with scenari
 
 test "a step is a whole number of nanoseconds from 1 ns to 1 s" with scenarios {
   with_tool(() => {
-    command = "{fast_bus} --bits 1011 1k --tick"
+    command = "{bus_options(bits: "1011")} 1k --tick"
     for step in ["0", "2500.5n", "1.000000001", "1.00000000000000000001", "999p", "-1u", "1uF"] {
       expect run_command("{command} {step}") == CommandResult {
         exit_code: 2,
@@ -517,9 +532,6 @@ test "a step is a whole number of nanoseconds from 1 ns to 1 s" with scenarios {
   })
 }
 
-// For tests that give their own pattern, and no other.
-const no_pattern = "--supply 3.3 -o bus.svg --clock 400k --capacitance 200p"
-
 const split_refusal = CommandResult {
   exit_code: 2,
   stderr: "pullup: --bits is followed by what looks like more of its pattern: "
@@ -535,7 +547,7 @@ test "a pattern that a space has split is refused" with scenarios {
       "--bits 1011 0000 1k",
       "--bits 1011 1010 --bits 1111",
     ] {
-      expect run_command("{no_pattern} {rest}") == split_refusal
+      expect run_command("{bus_options(bits: none)} {rest}") == split_refusal
     }
 
     expect read_file("bus.svg") is none
@@ -550,16 +562,16 @@ test "a mistake that isn't a split pattern keeps its own message, and so does --
       ("--bits 1011 ''", "pullup: RESISTANCE must be"),
       ("--bits 1011 -- --bits 1011 1010", "pullup: RESISTANCE must be"),
     ] {
-      expect run_command("{no_pattern} {rest}").stderr.starts_with(start)
+      expect run_command("{bus_options(bits: none)} {rest}").stderr.starts_with(start)
     }
 
-    expect run_command("{no_pattern} --bits 1011 1010 --help") == run_command("--help")
+    expect run_command("{bus_options(bits: none)} --bits 1011 1010 --help") == run_command("--help")
   })
 }
 
 test "a quoted pattern may have spaces, and 1000 is a resistance further on" with scenarios {
   with_tool(() => {
-    expect run_command("{no_pattern} --bits '1011 0010' 10k 1000") == CommandResult {
+    expect run_command("{bus_options(bits: none)} --bits '1011 0010' 10k 1000") == CommandResult {
       stdout: """
         Pull-up  Line  Rise 30-70%    Slew rate  High after  Bits
           10 kΩ  both     1.695 µs  0.7789 V/µs     2408 ns  8 unclocked
@@ -607,11 +619,10 @@ test "what could be more bits is refused after a pattern, and is a resistance el
   })
 }
 
-const zeros_bus = "{no_pattern} --capacitance 100p --setup 500n --mode fast"
-
 test "a pattern of zeros gets no suggestion that a 1 would break" with scenarios {
   with_tool(() => {
-    expect run_command("{zeros_bus} --bits 0000 --data-capacitance 300p") == CommandResult {
+    bus = "{bus_options(capacitance: "100p", bits: "0000")} --data-capacitance 300p --setup 500n"
+    expect run_command("{bus} --mode fast") == CommandResult {
       exit_code: 3,
       stdout: """
         Pull-up  Line   Rise 30-70%   Slew rate  High after  Bits
@@ -628,7 +639,7 @@ test "a pattern of zeros gets no suggestion that a 1 would break" with scenarios
     }
 
     // The picture still has just the four zeros.
-    svg = read_file("bus.svg") else panic("there's no picture")
+    svg = saved_picture()
     expect svg.count(`class="bit `) == 4 and svg.count(`class="bit met"`) == 4
     expect svg.contains(">setup met<") and svg.contains(">fails bits<")
   })
@@ -636,75 +647,71 @@ test "a pattern of zeros gets no suggestion that a 1 would break" with scenarios
 
 test "a pattern of zeros is ok with just the resistances that can send a 1" with scenarios {
   with_tool(() => {
-    expect run_command("{zeros_bus} --bits 0000 --data-capacitance 180p 1300 1500")
-      == CommandResult {
-        stdout: """
-          Pull-up  Line   Rise 30-70%   Slew rate  High after  Bits
-           1.3 kΩ  clock     110.1 ns  11.98 V/µs      157 ns  setup met
-                   data      198.3 ns  6.658 V/µs      282 ns
-           1.5 kΩ  clock     127.1 ns  10.39 V/µs      181 ns  setup met
-                   data      228.8 ns   5.77 V/µs      326 ns
+    bus = "{bus_options(capacitance: "100p", bits: "0000")} --data-capacitance 180p --setup 500n"
+    expect run_command("{bus} --mode fast 1300 1500") == CommandResult {
+      stdout: """
+        Pull-up  Line   Rise 30-70%   Slew rate  High after  Bits
+         1.3 kΩ  clock     110.1 ns  11.98 V/µs      157 ns  setup met
+                 data      198.3 ns  6.658 V/µs      282 ns
+         1.5 kΩ  clock     127.1 ns  10.39 V/µs      181 ns  setup met
+                 data      228.8 ns   5.77 V/µs      326 ns
 
-          Pull-up      Rise  Clock high      Sink  Result
-            limit    300 ns      600 ns      3 mA
-           1.3 kΩ  198.3 ns     1093 ns  2.231 mA  ok
-           1.5 kΩ  228.8 ns     1069 ns  1.933 mA  fails bits
+        Pull-up      Rise  Clock high      Sink  Result
+          limit    300 ns      600 ns      3 mA
+         1.3 kΩ  198.3 ns     1093 ns  2.231 mA  ok
+         1.5 kΩ  228.8 ns     1069 ns  1.933 mA  fails bits
 
-          E24 values that fit: 1 kΩ to 1.3 kΩ
-          Suggested: 1.2 kΩ
+        E24 values that fit: 1 kΩ to 1.3 kΩ
+        Suggested: 1.2 kΩ
 
-          """,
-      }
+        """,
+    }
   })
 }
 
 test "a pattern of zeros has a 1 checked at the ends of the tolerance too" with scenarios {
   with_tool(() => {
-    expect run_command("{zeros_bus} --bits 0 --data-capacitance 180p --tolerance 10 1100 1200")
-      == CommandResult {
-        stdout: """
-          Pull-up  Line   Rise 30-70%   Slew rate  High after  Bits
-           1.1 kΩ  clock      93.2 ns  14.16 V/µs      133 ns  setup met
-                   data      167.8 ns  7.868 V/µs      239 ns
-           1.2 kΩ  clock     101.7 ns  12.98 V/µs      145 ns  setup met
-                   data        183 ns  7.212 V/µs      261 ns
+    bus = "{bus_options(capacitance: "100p", bits: "0")} --data-capacitance 180p --setup 500n"
+    expect run_command("{bus} --mode fast --tolerance 10 1100 1200") == CommandResult {
+      stdout: """
+        Pull-up  Line   Rise 30-70%   Slew rate  High after  Bits
+         1.1 kΩ  clock      93.2 ns  14.16 V/µs      133 ns  setup met
+                 data      167.8 ns  7.868 V/µs      239 ns
+         1.2 kΩ  clock     101.7 ns  12.98 V/µs      145 ns  setup met
+                 data        183 ns  7.212 V/µs      261 ns
 
-          Pull-up      Rise  Clock high      Sink  Result
-            limit    300 ns      600 ns      3 mA
-           1.1 kΩ  184.5 ns     1104 ns  2.929 mA  ok
-           1.2 kΩ  201.3 ns     1091 ns  2.685 mA  fails bits
+        Pull-up      Rise  Clock high      Sink  Result
+          limit    300 ns      600 ns      3 mA
+         1.1 kΩ  184.5 ns     1104 ns  2.929 mA  ok
+         1.2 kΩ  201.3 ns     1091 ns  2.685 mA  fails bits
 
-          E24 values that fit: 1.1 kΩ
-          Suggested: 1.1 kΩ
+        E24 values that fit: 1.1 kΩ
+        Suggested: 1.1 kΩ
 
-          """,
-      }
+        """,
+    }
   })
 }
 
 const every_bit = "0, 2500 ns, 5000 ns, 7500 ns, 10000 ns, 12500 ns, 15000 ns, 17500 ns, 20000 ns"
 
+const every_half_bit =
+  "0, 1250 ns, 2500 ns, 3750 ns, 5000 ns, 6250 ns, 7500 ns, 8750 ns, 10000 ns, 11250 ns"
+
 test "labels that would run together are thinned out" with scenarios {
   with_tool(() => {
-    expect run_command("{fast_bus} --tick 1250n 1k").exit_code == 0
+    expect run_command("{usual_bus} --tick 1250n 1k").exit_code == 0
     expect tick_labels() == [every_bit]
   })
 }
 
 test "thinned labels keep in step with the bits, if the ticks do" with scenarios {
   with_tool(() => {
-    for (options, labels) in [
-      ("--tick 625n", every_bit),
-      (
-        "--bits 1011 --tick 125n",
-        "0, 1250 ns, 2500 ns, 3750 ns, 5000 ns, 6250 ns, 7500 ns, 8750 ns, 10000 ns, 11250 ns",
-      ),
-    ] {
-      expect run_command("{fast_bus} {options} 1k").exit_code == 0
-      expect tick_labels() == [labels]
-    }
-
-    expect run_command("{fast_bus} --tick 300n 1k").exit_code == 0
+    expect run_command("{usual_bus} --tick 625n 1k").exit_code == 0
+    expect tick_labels() == [every_bit]
+    expect run_command("{bus_options(bits: "1011")} --tick 125n 1k").exit_code == 0
+    expect tick_labels() == [every_half_bit]
+    expect run_command("{usual_bus} --tick 300n 1k").exit_code == 0
     expect tick_labels()[0].starts_with("0, 1.5 µs, 3.0 µs, ")
   })
 }
@@ -712,7 +719,7 @@ test "thinned labels keep in step with the bits, if the ticks do" with scenarios
 test "ticks that aren't one step apart say so, in the picture and on standard error"
     with scenarios {
   with_tool(() => {
-    expect run_command("--tick 100n {fast_bus} --clock 100000 1000") == CommandResult {
+    expect run_command("--tick 100n {bus_options(clock: "100000")} 1000") == CommandResult {
       stdout: """
         Pull-up  Line  Rise 30-70%   Slew rate  High after  Bits
            1 kΩ  both     169.5 ns  7.789 V/µs      241 ns  setup met
@@ -721,14 +728,14 @@ test "ticks that aren't one step apart say so, in the picture and on standard er
       stderr: "pullup: ticks every 0.2 µs\n",
     }
 
-    expect read_file("bus.svg") is some(svg) and svg.count(">ticks every 0.2 µs<") == 1
+    expect saved_picture().count(">ticks every 0.2 µs<") == 1
   })
 }
 
 test "ticks that are one step apart say nothing, even if their labels are thinned out"
     with scenarios {
   with_tool(() => {
-    expect run_command("{each("--tick 625n", "--tick 1", "")} {fast_bus} 1000") == CommandResult {
+    expect run_command("{each("--tick 625n", "--tick 1", "")} {usual_bus} 1000") == CommandResult {
       stdout: """
         Pull-up  Line  Rise 30-70%   Slew rate  High after  Bits
            1 kΩ  both     169.5 ns  7.789 V/µs      241 ns  setup met
@@ -736,6 +743,6 @@ test "ticks that are one step apart say nothing, even if their labels are thinne
         """,
     }
 
-    expect read_file("bus.svg") is some(svg) and not svg.contains("ticks every")
+    expect not saved_picture().contains("ticks every")
   })
 }
