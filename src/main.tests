@@ -49,6 +49,18 @@ test "the table has a row for each resistance" with scenarios {
   })
 }
 
+test "a line's figures don't depend on the clock rate" with scenarios {
+  with_tool(() => {
+    expect run_command("{bus_options(clock: each("100000", "400k"))} 1000") == CommandResult {
+      stdout: """
+        Pull-up  Line  Rise 30-70%   Slew rate  High after  Bits
+           1 kΩ  both     169.5 ns  7.789 V/µs      241 ns  setup met
+
+        """,
+    }
+  })
+}
+
 test "lines with different loads each have a row" with scenarios {
   with_tool(() => {
     expect run_command("{usual_bus} --data-capacitance 400p 4k7") == CommandResult {
@@ -56,6 +68,22 @@ test "lines with different loads each have a row" with scenarios {
         Pull-up  Line   Rise 30-70%    Slew rate  High after  Bits
          4.7 kΩ  clock     796.5 ns   1.657 V/µs     1132 ns  3 violated
                  data      1.593 µs  0.8287 V/µs     2264 ns
+
+        """,
+    }
+  })
+}
+
+test "a resistance's outcome is on its clock's row" with scenarios {
+  with_tool(() => {
+    bus = "{bus_options(capacitance: "100p", bits: "1011")} --data-capacitance 400p"
+    expect run_command("{bus} 1k 2200") == CommandResult {
+      stdout: """
+        Pull-up  Line   Rise 30-70%   Slew rate  High after  Bits
+           1 kΩ  clock     84.73 ns  15.58 V/µs      121 ns  setup met
+                 data      338.9 ns  3.895 V/µs      482 ns
+         2.2 kΩ  clock     186.4 ns  7.081 V/µs      265 ns  2 violated
+                 data      745.6 ns   1.77 V/µs     1060 ns
 
         """,
     }
@@ -357,6 +385,45 @@ test "the values that fit are listed in runs, whatever was given" with scenarios
   })
 }
 
+test "there's a suggestion even if the resistance that was given fails" with scenarios {
+  with_tool(() => {
+    expect run_command("{bus_options(bits: "1011")} --mode fast 4700") == CommandResult {
+      exit_code: 3,
+      stdout: """
+        Pull-up  Line  Rise 30-70%   Slew rate  High after  Bits
+         4.7 kΩ  both     796.5 ns  1.657 V/µs     1132 ns  setup met
+
+        Pull-up      Rise  Clock high    Sink  Result
+          limit    300 ns      600 ns    3 mA
+         4.7 kΩ  796.5 ns      118 ns  617 µA  fails rise, high
+
+        E24 values that fit: 1 kΩ to 1.6 kΩ
+        Suggested: 1.3 kΩ
+
+        """,
+    }
+  })
+}
+
+test "a tolerance narrows the values that fit" with scenarios {
+  with_tool(() => {
+    expect run_command("{bus_options(bits: "1011")} --mode fast --tolerance 5") == CommandResult {
+      stdout: """
+        Pull-up  Line  Rise 30-70%   Slew rate  High after  Bits
+         1.3 kΩ  both     220.3 ns  5.992 V/µs      314 ns  setup met
+
+        Pull-up      Rise  Clock high      Sink  Result
+          limit    300 ns      600 ns      3 mA
+         1.3 kΩ  231.3 ns      921 ns  2.348 mA  ok
+
+        E24 values that fit: 1.1 kΩ to 1.6 kΩ
+        Suggested: 1.3 kΩ
+
+        """,
+    }
+  })
+}
+
 test "a resistance can be ok though no E24 value fits" with scenarios {
   with_tool(() => {
     result = run_command("{bus_options(capacitance: "360p")} --mode fast 976")
@@ -432,19 +499,19 @@ test "the picture names the mode, its limits, the tolerance and the suggestion" 
   })
 }
 
+// Expects the same tables and exit code with this step as without it, and `notice` alone on
+// standard error. The picture that's left is the one with the step.
+fn run_with_step(step: Str, command: Str, exit_code: Int = 0, notice: Str = "") {
+  plain = run_command(command)
+  expect plain.stderr == "" and not saved_picture().contains("ticks every")
+  expect run_command("--tick {step} {command}")
+    == CommandResult { exit_code, stdout: plain.stdout, stderr: notice }
+  expect plain.exit_code == exit_code
+}
+
 test "each panel has a label at every multiple of the step" with scenarios {
   with_tool(() => {
-    expect run_command("--tick {each("2.5u", "2u5", "2500ns")} {usual_bus} 1000 4700 10000")
-      == CommandResult {
-        stdout: """
-          Pull-up  Line  Rise 30-70%    Slew rate  High after  Bits
-             1 kΩ  both     169.5 ns   7.789 V/µs      241 ns  setup met
-           4.7 kΩ  both     796.5 ns   1.657 V/µs     1132 ns  setup met
-            10 kΩ  both     1.695 µs  0.7789 V/µs     2408 ns  8 unclocked
-
-          """,
-      }
-
+    run_with_step(each("2.5u", "2u5", "2500ns"), "{usual_bus} 1000 4700 10000")
     labels = "0, 2.5 µs, 5.0 µs, 7.5 µs, 10.0 µs, 12.5 µs, 15.0 µs, 17.5 µs, 20.0 µs"
     expect tick_labels() == List.filled(3, labels.text())
   })
@@ -453,61 +520,21 @@ test "each panel has a label at every multiple of the step" with scenarios {
 test "a step that needs two decimal places is labelled in a smaller unit" with scenarios {
   with_tool(() => {
     bus = "{bus_options(capacitance: "100p", bits: "1011")} --data-capacitance 400p"
-    expect run_command("--tick 1250ns {bus} 1k 2200") == CommandResult {
-      stdout: """
-        Pull-up  Line   Rise 30-70%   Slew rate  High after  Bits
-           1 kΩ  clock     84.73 ns  15.58 V/µs      121 ns  setup met
-                 data      338.9 ns  3.895 V/µs      482 ns
-         2.2 kΩ  clock     186.4 ns  7.081 V/µs      265 ns  2 violated
-                 data      745.6 ns   1.77 V/µs     1060 ns
-
-        """,
-    }
-
+    run_with_step("1250ns", "{bus} 1k 2200")
     expect tick_labels() == [every_half_bit, every_half_bit]
   })
 }
 
 test "a step works with a mode" with scenarios {
   with_tool(() => {
-    expect run_command("--tick 3u {bus_options(bits: "1011")} --mode fast --tolerance 5")
-      == CommandResult {
-        stdout: """
-          Pull-up  Line  Rise 30-70%   Slew rate  High after  Bits
-           1.3 kΩ  both     220.3 ns  5.992 V/µs      314 ns  setup met
-
-          Pull-up      Rise  Clock high      Sink  Result
-            limit    300 ns      600 ns      3 mA
-           1.3 kΩ  231.3 ns      921 ns  2.348 mA  ok
-
-          E24 values that fit: 1.1 kΩ to 1.6 kΩ
-          Suggested: 1.3 kΩ
-
-          """,
-      }
-
+    run_with_step("3u", "{bus_options(bits: "1011")} --mode fast --tolerance 5")
     expect tick_labels() == ["0, 3 µs, 6 µs, 9 µs"]
   })
 }
 
 test "a step that's longer than the axis leaves only the tick at 0" with scenarios {
   with_tool(() => {
-    expect run_command("--tick 1 {bus_options(bits: "1011")} --mode fast 4700") == CommandResult {
-      exit_code: 3,
-      stdout: """
-        Pull-up  Line  Rise 30-70%   Slew rate  High after  Bits
-         4.7 kΩ  both     796.5 ns  1.657 V/µs     1132 ns  setup met
-
-        Pull-up      Rise  Clock high    Sink  Result
-          limit    300 ns      600 ns    3 mA
-         4.7 kΩ  796.5 ns      118 ns  617 µA  fails rise, high
-
-        E24 values that fit: 1 kΩ to 1.6 kΩ
-        Suggested: 1.3 kΩ
-
-        """,
-    }
-
+    run_with_step("1", "{bus_options(bits: "1011")} --mode fast 4700", exit_code: 3)
     expect tick_labels() == ["0"]
   })
 }
@@ -700,18 +727,18 @@ const every_half_bit =
 
 test "labels that would run together are thinned out" with scenarios {
   with_tool(() => {
-    expect run_command("{usual_bus} --tick 1250n 1k").exit_code == 0
+    run_with_step("1250n", "{usual_bus} 1k")
     expect tick_labels() == [every_bit]
   })
 }
 
 test "thinned labels keep in step with the bits, if the ticks do" with scenarios {
   with_tool(() => {
-    expect run_command("{usual_bus} --tick 625n 1k").exit_code == 0
+    run_with_step("625n", "{usual_bus} 1k")
     expect tick_labels() == [every_bit]
-    expect run_command("{bus_options(bits: "1011")} --tick 125n 1k").exit_code == 0
+    run_with_step("125n", "{bus_options(bits: "1011")} 1k")
     expect tick_labels() == [every_half_bit]
-    expect run_command("{usual_bus} --tick 300n 1k").exit_code == 0
+    run_with_step("300n", "{usual_bus} 1k")
     expect tick_labels()[0].starts_with("0, 1.5 µs, 3.0 µs, ")
   })
 }
@@ -719,15 +746,8 @@ test "thinned labels keep in step with the bits, if the ticks do" with scenarios
 test "ticks that aren't one step apart say so, in the picture and on standard error"
     with scenarios {
   with_tool(() => {
-    expect run_command("--tick 100n {bus_options(clock: "100000")} 1000") == CommandResult {
-      stdout: """
-        Pull-up  Line  Rise 30-70%   Slew rate  High after  Bits
-           1 kΩ  both     169.5 ns  7.789 V/µs      241 ns  setup met
-
-        """,
-      stderr: "pullup: ticks every 0.2 µs\n",
-    }
-
+    command = "{bus_options(clock: "100000")} 1000"
+    run_with_step("100n", command, notice: "pullup: ticks every 0.2 µs\n")
     expect saved_picture().count(">ticks every 0.2 µs<") == 1
   })
 }
@@ -735,14 +755,7 @@ test "ticks that aren't one step apart say so, in the picture and on standard er
 test "ticks that are one step apart say nothing, even if their labels are thinned out"
     with scenarios {
   with_tool(() => {
-    expect run_command("{each("--tick 625n", "--tick 1", "")} {usual_bus} 1000") == CommandResult {
-      stdout: """
-        Pull-up  Line  Rise 30-70%   Slew rate  High after  Bits
-           1 kΩ  both     169.5 ns  7.789 V/µs      241 ns  setup met
-
-        """,
-    }
-
+    run_with_step(each("625n", "1"), "{usual_bus} 1000")
     expect not saved_picture().contains("ticks every")
   })
 }
