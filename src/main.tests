@@ -1,12 +1,11 @@
 // These tests run the real main on a simulated machine.
 import server/scenarios { CommandResult, check_all_or_nothing, read_file, run_command, write_file }
-import ./bus { usual_setup }
 
-fn with_tool(scene: fn()) { scenarios.run(main, autostart: false, scene) }
+pub fn with_tool(scene: fn()) { scenarios.run(main, autostart: false, scene) }
 
 // Returns the options that every run needs, each of them once. A test names what's different about
 // its bus, and passes `bits: none` if it writes the pattern itself.
-fn bus_options(
+pub fn bus_options(
   supply: Str = "3.3",
   capacitance: Str = "200p",
   clock: Str = "400k",
@@ -17,9 +16,9 @@ fn bus_options(
   if bits is some(pattern) { "--bits {pattern} {options}" } else { options }
 }
 
-const usual_bus = bus_options()
+pub const usual_bus = bus_options()
 
-fn saved_picture() -> Text { read_file("bus.svg") else panic("there's no picture") }
+pub fn saved_picture() -> Text { read_file("bus.svg") else panic("there's no picture") }
 
 // Returns each piece of `text` that follows `opening`, as far as the next `closing`.
 fn each_between(text: Str, opening: Str, closing: Str) -> List<Text> {
@@ -86,70 +85,6 @@ test "a resistance's outcome is on its clock's row" with scenarios {
                  data      745.6 ns   1.77 V/µs     1060 ns
 
         """,
-    }
-  })
-}
-
-test "the setup window follows the clock rate, unless it's given" with scenarios {
-  rates = [1, 100_000, 100_001, 400_000, 400_001, 1_000_000, 1_000_001]
-  expect rates.map(rate => Int(usual_setup(rate))) == [250, 250, 100, 100, 50, 50, 10]
-  with_tool(() => {
-    for (rate, setup) in [("100k", 250), ("400k", 100), ("1M", 50), ("3.4M", 10)] {
-      expect run_command("{bus_options(clock: rate)} 1k").exit_code == 0
-      expect saved_picture().contains(" {setup} ns setup window<")
-    }
-
-    expect run_command("{usual_bus} --setup 625n 1k").stdout.contains("setup met")
-    expect run_command("{usual_bus} --setup 0.626us 1k").stdout.contains("3 violated")
-  })
-}
-
-// In this test and the next, the option that's being tried comes last, so it replaces the usual
-// one.
-test "a bad value is refused by name" with scenarios {
-  with_tool(() => {
-    for (option, value) in [
-      ("--supply", "0"),
-      ("--capacitance", "200"),
-      ("--data-capacitance", "0p"),
-      ("--clock", "0"),
-      ("--clock", "1.5"),
-      ("--clock", "251M"),
-      ("--bits", "102"),
-      ("--bits", "_"),
-      ("--setup", "0.5n"),
-      ("--setup", "250"),
-    ] {
-      result = run_command("{usual_bus} {option} {value} 1k")
-      expect result.exit_code == 2 and result.stdout == ""
-      expect result.stderr.starts_with("pullup: {option} must be ")
-    }
-
-    expect run_command("{usual_bus} 0").stderr.starts_with("pullup: RESISTANCE must be ")
-    expect run_command(usual_bus) == CommandResult {
-      exit_code: 2,
-      stderr: "pullup: too few arguments for RESISTANCE...: expected at least 1 (see --help)\n",
-    }
-
-    expect read_file("bus.svg") is none
-  })
-}
-
-test "each end of a range is accepted, and a value just past it is refused" with scenarios {
-  with_tool(() => {
-    for (option, end, past) in [
-      ("", "1", "0.999"),
-      ("", "1G", "1.001G"),
-      ("--supply", "1m", "0.999m"),
-      ("--supply", "1k", "1.001k"),
-      ("--capacitance", "1f", "0.999f"),
-      ("--capacitance", "1u", "1.001u"),
-      ("--clock", "1", "0"),
-      ("--clock", "250M", "250000001"),
-      ("--setup", "1s", "1000000001n"),
-    ] {
-      expect run_command("{usual_bus} 1k {option} {end}").exit_code == 0
-      expect run_command("{usual_bus} 1k {option} {past}").exit_code == 2
     }
   })
 }
@@ -258,20 +193,6 @@ test "if no resistance is ok, everything is written and the exit code is 3" with
   })
 }
 
-test "a clock that's too fast for its mode is refused" with scenarios {
-  with_tool(() => {
-    for (mode, fastest) in [("standard", 100_000), ("fast", 400_000), ("fast-plus", 1_000_000)] {
-      at_limit = bus_options(capacitance: "100p", clock: "{fastest}")
-      too_fast = bus_options(capacitance: "100p", clock: "{fastest + 1}")
-      expect run_command("{at_limit} --mode {mode} 1k").exit_code == 0
-      expect run_command("{too_fast} --mode {mode} 1k") == CommandResult {
-        exit_code: 2,
-        stderr: "pullup: --clock is too fast for that --mode (see --help)\n",
-      }
-    }
-  })
-}
-
 test "the sink limit can be replaced, and the checks allow for a tolerance" with scenarios {
   with_tool(() => {
     bus = bus_options(supply: "5", capacitance: "100p", clock: "900000")
@@ -326,34 +247,6 @@ test "a resistance that meets setup can still fail its bits within the tolerance
         Suggested: 2.2 kΩ
 
         """,
-    }
-  })
-}
-
-test "a sink limit or a tolerance is refused without a mode" with scenarios {
-  with_tool(() => {
-    resistances = each("1k", "")
-    for (option, value) in [("--sink", "6m"), ("--tolerance", "5"), ("--tolerance", "0")] {
-      expect run_command("{usual_bus} {option} {value} {resistances}")
-        == CommandResult { exit_code: 2, stderr: "pullup: {option} needs --mode (see --help)\n" }
-    }
-
-    expect read_file("bus.svg") is none
-  })
-}
-
-test "a sink limit and a tolerance are accepted up to the ends of their ranges" with scenarios {
-  with_tool(() => {
-    command = "{bus_options(capacitance: "10p")} --mode fast 10k"
-    for (option, end, past) in [
-      ("--sink", "0.5m", "0.499m"),
-      ("--sink", "1A", "1.001"),
-      ("--tolerance", "0", "-0.1"),
-      ("--tolerance", "20%", "20.001"),
-    ] {
-      expect run_command("{command} {option} {end}").exit_code == 0
-      refused = run_command("{command} {option} {past}")
-      expect refused.exit_code == 2 and refused.stderr.starts_with("pullup: {option} must be ")
     }
   })
 }
@@ -536,113 +429,6 @@ test "a step that's longer than the axis leaves only the tick at 0" with scenari
   with_tool(() => {
     run_with_step("1", "{bus_options(bits: "1011")} --mode fast 4700", exit_code: 3)
     expect tick_labels() == ["0"]
-  })
-}
-
-test "a step is a whole number of nanoseconds from 1 ns to 1 s" with scenarios {
-  with_tool(() => {
-    command = "{bus_options(bits: "1011")} 1k --tick"
-    for step in ["0", "2500.5n", "1.000000001", "1.00000000000000000001", "999p", "-1u", "1uF"] {
-      expect run_command("{command} {step}") == CommandResult {
-        exit_code: 2,
-        stderr: "pullup: --tick must be a whole number of nanoseconds from 1 ns to 1 s, "
-          + "such as 2.5u (see --help)\n",
-      }
-    }
-
-    expect read_file("bus.svg") is none
-    for step in ["1n", "1000p", "0.999999999", "1s", "01.00000000000000000000"] {
-      expect run_command("{command} {step}").exit_code == 0
-    }
-
-    expect run_command("--help").stdout.contains("  --tick SECONDS ")
-  })
-}
-
-const split_refusal = CommandResult {
-  exit_code: 2,
-  stderr: "pullup: --bits is followed by what looks like more of its pattern: "
-    + "quote the pattern, or write the resistance another way, such as 1k (see --help)\n",
-}
-
-test "a pattern that a space has split is refused" with scenarios {
-  with_tool(() => {
-    for rest in [
-      "--bits 1011 1010 --mode fast",
-      "--bits=1011 0010 1k",
-      "--bits 1011 1000",
-      "--bits 1011 0000 1k",
-      "--bits 1011 1010 --bits 1111",
-    ] {
-      expect run_command("{bus_options(bits: none)} {rest}") == split_refusal
-    }
-
-    expect read_file("bus.svg") is none
-  })
-}
-
-test "a mistake that isn't a split pattern keeps its own message, and so does --help"
-    with scenarios {
-  with_tool(() => {
-    for (rest, start) in [
-      ("--bits --setup 0 1k", "pullup: --bits needs a value"),
-      ("--bits 1011 ''", "pullup: RESISTANCE must be"),
-      ("--bits 1011 -- --bits 1011 1010", "pullup: RESISTANCE must be"),
-    ] {
-      expect run_command("{bus_options(bits: none)} {rest}").stderr.starts_with(start)
-    }
-
-    expect run_command("{bus_options(bits: none)} --bits 1011 1010 --help") == run_command("--help")
-  })
-}
-
-test "a quoted pattern may have spaces, and 1000 is a resistance further on" with scenarios {
-  with_tool(() => {
-    expect run_command("{bus_options(bits: none)} --bits '1011 0010' 10k 1000") == CommandResult {
-      stdout: """
-        Pull-up  Line  Rise 30-70%    Slew rate  High after  Bits
-          10 kΩ  both     1.695 µs  0.7789 V/µs     2408 ns  8 unclocked
-           1 kΩ  both     169.5 ns   7.789 V/µs      241 ns  setup met
-
-        """,
-    }
-  })
-}
-
-table Symbol | written: Str {
-  zero       | "0"
-  one        | "1"
-  underscore | "_"
-}
-
-type Symbols = List<Symbol> where 1 <= it.size <= 12
-
-fn spelled(symbols: Symbols) -> Text { symbols.map(symbol => symbol.written).join("") }
-
-test "what could be more bits is refused after a pattern, and is a resistance elsewhere" (
-  pattern: Symbols,
-  more: Symbols,
-  is_joined: Bool,
-  pattern_place: u8,
-  has_mode: Bool,
-  has_resistance: Bool,
-) with scenarios {
-  var parts: List<Text> = ["--supply 1", "-o 1", "--clock=1000", "--capacitance 200p", "--setup 0"]
-  if has_mode { parts.push("--mode fast") }
-  if has_resistance { parts.push("4k7") }
-  pattern_at = pattern_place % (parts.size + 1)
-  parts.insert(pattern_at, "--bits{if is_joined { "=" } else { " " }}{spelled(pattern)}")
-  with_tool(() => {
-    for at in 0..=parts.size {
-      before = parts[..at].join(" ")
-      after = parts[at..].join(" ")
-
-      // With its unit, the word can only be a resistance.
-      plain = run_command("{before} {spelled(more)}R {after}")
-      expect plain != split_refusal
-      expect run_command("{before} {spelled(more)} {after}")
-        == if at == pattern_at + 1 { split_refusal } else { plain }
-    }
   })
 }
 
