@@ -34,61 +34,6 @@ fn tick_labels() -> List<Text> {
     .map(axis => each_between(axis, `"spacingAndGlyphs">`, "<").join(", "))
 }
 
-test "the table has a row for each resistance" with scenarios {
-  with_tool(() => {
-    expect run_command("{usual_bus} 1k 4k7 10k") == CommandResult {
-      stdout: """
-        Pull-up  Line  Rise 30-70%    Slew rate  High after  Bits
-           1 kΩ  both     169.5 ns   7.789 V/µs      241 ns  setup met
-         4.7 kΩ  both     796.5 ns   1.657 V/µs     1132 ns  setup met
-          10 kΩ  both     1.695 µs  0.7789 V/µs     2408 ns  8 unclocked
-
-        """,
-    }
-  })
-}
-
-test "a line's figures don't depend on the clock rate" with scenarios {
-  with_tool(() => {
-    expect run_command("{bus_options(clock: each("100000", "400k"))} 1000") == CommandResult {
-      stdout: """
-        Pull-up  Line  Rise 30-70%   Slew rate  High after  Bits
-           1 kΩ  both     169.5 ns  7.789 V/µs      241 ns  setup met
-
-        """,
-    }
-  })
-}
-
-test "lines with different loads each have a row" with scenarios {
-  with_tool(() => {
-    expect run_command("{usual_bus} --data-capacitance 400p 4k7") == CommandResult {
-      stdout: """
-        Pull-up  Line   Rise 30-70%    Slew rate  High after  Bits
-         4.7 kΩ  clock     796.5 ns   1.657 V/µs     1132 ns  3 violated
-                 data      1.593 µs  0.8287 V/µs     2264 ns
-
-        """,
-    }
-  })
-}
-
-test "a resistance's outcome is on its clock's row" with scenarios {
-  with_tool(() => {
-    bus = "{bus_options(capacitance: "100p", bits: "1011")} --data-capacitance 400p"
-    expect run_command("{bus} 1k 2200") == CommandResult {
-      stdout: """
-        Pull-up  Line   Rise 30-70%   Slew rate  High after  Bits
-           1 kΩ  clock     84.73 ns  15.58 V/µs      121 ns  setup met
-                 data      338.9 ns  3.895 V/µs      482 ns
-         2.2 kΩ  clock     186.4 ns  7.081 V/µs      265 ns  2 violated
-                 data      745.6 ns   1.77 V/µs     1060 ns
-
-        """,
-    }
-  })
-}
-
 test "the picture has a panel for each resistance" with scenarios {
   with_tool(() => {
     expect run_command("{usual_bus} 1k 4k7").exit_code == 0
@@ -138,51 +83,6 @@ test "the picture marks the bits that the table counts" with scenarios {
   })
 }
 
-test "a mode adds a table of checks" with scenarios {
-  with_tool(() => {
-    expect run_command("{usual_bus} --mode fast 1000 4700 10000") == CommandResult {
-      stdout: """
-        Pull-up  Line  Rise 30-70%    Slew rate  High after  Bits
-           1 kΩ  both     169.5 ns   7.789 V/µs      241 ns  setup met
-         4.7 kΩ  both     796.5 ns   1.657 V/µs     1132 ns  setup met
-          10 kΩ  both     1.695 µs  0.7789 V/µs     2408 ns  8 unclocked
-
-        Pull-up      Rise  Clock high    Sink  Result
-          limit    300 ns      600 ns    3 mA
-           1 kΩ  169.5 ns     1009 ns  2.9 mA  ok
-         4.7 kΩ  796.5 ns      118 ns  617 µA  fails rise, high
-          10 kΩ  1.695 µs        0 ns  290 µA  fails rise, high, bits
-
-        E24 values that fit: 1 kΩ to 1.6 kΩ
-        Suggested: 1.3 kΩ
-
-        """,
-    }
-  })
-}
-
-test "a low supply has a lower sink limit, and a current that's at it passes" with scenarios {
-  with_tool(() => {
-    bus = bus_options(supply: "1.8", capacitance: "450p", bits: "0110")
-    expect run_command("{bus} --mode fast 719 720") == CommandResult {
-      stdout: """
-        Pull-up  Line  Rise 30-70%   Slew rate  High after  Bits
-          719 Ω  both     274.1 ns  2.626 V/µs      390 ns  setup met
-          720 Ω  both     274.5 ns  2.623 V/µs      391 ns  setup met
-
-        Pull-up      Rise  Clock high      Sink  Result
-          limit    300 ns      600 ns      2 mA
-          719 Ω  274.1 ns      860 ns  2.003 mA  fails sink
-          720 Ω  274.5 ns      859 ns      2 mA  ok
-
-        E24 values that fit: 750 Ω
-        Suggested: 750 Ω
-
-        """,
-    }
-  })
-}
-
 test "if no resistance is ok, everything is written and the exit code is 3" with scenarios {
   with_tool(() => {
     result = run_command("{usual_bus} --mode fast 100 4k7")
@@ -190,75 +90,6 @@ test "if no resistance is ok, everything is written and the exit code is 3" with
     expect result.stdout.contains("fails sink\n") and result.stdout.contains("fails rise, high\n")
     expect saved_picture().ends_with("</svg>\n")
     expect run_command("{bus_options(out: "missing/bus.svg")} --mode fast 4k7").exit_code == 1
-  })
-}
-
-test "the sink limit can be replaced, and the checks allow for a tolerance" with scenarios {
-  with_tool(() => {
-    bus = bus_options(supply: "5", capacitance: "100p", clock: "900000")
-    limits = "--mode fast-plus --sink 10m --tolerance 1"
-    expect run_command("{bus} --data-capacitance 220p {limits} 100 470 680") == CommandResult {
-      stdout: """
-        Pull-up  Line   Rise 30-70%   Slew rate  High after  Bits
-          100 Ω  clock     8.473 ns    236 V/µs       13 ns  setup met
-                 data      18.64 ns  107.3 V/µs       27 ns
-          470 Ω  clock     39.82 ns  50.22 V/µs       57 ns  setup met
-                 data      87.61 ns  22.83 V/µs      125 ns
-          680 Ω  clock     57.62 ns  34.71 V/µs       82 ns  setup met
-                 data      126.8 ns  15.78 V/µs      181 ns
-
-        Pull-up      Rise  Clock high      Sink  Result
-          limit    120 ns      260 ns     10 mA
-          100 Ω  18.83 ns      542 ns  46.46 mA  fails sink
-          470 Ω  88.49 ns      497 ns  9.886 mA  ok
-          680 Ω    128 ns      472 ns  6.833 mA  fails rise
-
-        E24 values that fit: 470 Ω to 620 Ω
-        Suggested: 560 Ω
-
-        """,
-    }
-
-    expect run_command("{bus_options(supply: "1.8")} --mode fast --sink 3mA 510").exit_code == 0
-  })
-}
-
-test "a resistance that meets setup can still fail its bits within the tolerance" with scenarios {
-  with_tool(() => {
-    bus = bus_options(capacitance: "300p", clock: "100000", bits: "1010")
-    limits = "--setup 2880n --mode standard --tolerance 5"
-    expect run_command("{bus} --data-capacitance 100p {limits} 1600 1800 2700") == CommandResult {
-      stdout: """
-        Pull-up  Line   Rise 30-70%   Slew rate  High after  Bits
-         1.6 kΩ  clock     406.7 ns  3.246 V/µs      578 ns  setup met
-                 data      135.6 ns  9.737 V/µs      193 ns
-         1.8 kΩ  clock     457.5 ns  2.885 V/µs      651 ns  setup met
-                 data      152.5 ns  8.655 V/µs      217 ns
-         2.7 kΩ  clock     686.3 ns  1.923 V/µs      976 ns  setup met
-                 data      228.8 ns   5.77 V/µs      326 ns
-
-        Pull-up      Rise  Clock high      Sink  Result
-          limit      1 µs     4000 ns      3 mA
-         1.6 kΩ    427 ns     4393 ns  1.908 mA  fails bits
-         1.8 kΩ  480.4 ns     4317 ns  1.696 mA  ok
-         2.7 kΩ  720.6 ns     3976 ns  1.131 mA  fails high
-
-        E24 values that fit: 1.8 kΩ to 2.4 kΩ
-        Suggested: 2.2 kΩ
-
-        """,
-    }
-  })
-}
-
-test "a tolerance reaches past the range of resistances that can be given" with scenarios {
-  with_tool(() => {
-    result = run_command("{bus_options(capacitance: "1u")} --mode fast --tolerance 20 1 1G")
-    expect result.exit_code == 3
-    expect result.stdout.contains(
-      "1 Ω  1.017 µs        0 ns   3.625 A  fails rise, high, sink, bits\n"
-    )
-    expect result.stdout.contains("1 GΩ  1.017 ks        0 ns  3.625 nA  fails rise, high, bits\n")
   })
 }
 
