@@ -28,7 +28,8 @@ pub fn each_between(text: Str, opening: Str, closing: Str) -> List<Text> {
 
 test "a picture that can't be saved is an error" with scenarios {
   with_tool(() => {
-    expect run_command("{bus_options(out: "missing/bus.svg")} 1k") == CommandResult {
+    bus = bus_options(bits: each("1011_0010", "1011"), out: "missing/bus.svg")
+    expect run_command("{bus} {each("1k", "--mode fast 4k7")}") == CommandResult {
       exit_code: 1,
       stderr: "pullup: can't save the picture: \"missing/bus.svg\": no such file or folder\n",
     }
@@ -48,6 +49,5 @@ test "if no resistance is ok, everything is written and the exit code is 3" with
     expect result.exit_code == 3 and result.stderr == ""
     expect result.stdout.contains("fails sink\n") and result.stdout.contains("fails rise, high\n")
     expect saved_picture().ends_with("</svg>\n")
-    expect run_command("{bus_options(out: "missing/bus.svg")} --mode fast 4k7").exit_code == 1
   })
 }

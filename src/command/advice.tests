@@ -61,6 +61,20 @@ test "a resistance can be ok though no E24 value fits" with scenarios {
   with_tool(() => {
     result = run_command("{bus_options(capacitance: "360p")} --mode fast 976")
     expect result.exit_code == 0 and result.stdout.ends_with("  ok\n\nE24 values that fit: none\n")
+    expect run_command("{bus_options(capacitance: "360p", bits: "1011")} --mode fast 976")
+      == CommandResult {
+        stdout: """
+          Pull-up  Line  Rise 30-70%   Slew rate  High after  Bits
+            976 Ω  both     297.7 ns  4.434 V/µs      424 ns  setup met
+
+          Pull-up      Rise  Clock high      Sink  Result
+            limit    300 ns      600 ns      3 mA
+            976 Ω  297.7 ns      826 ns  2.971 mA  ok
+
+          E24 values that fit: none
+
+          """,
+      }
   })
 }
 

@@ -115,3 +115,27 @@ test "a tolerance reaches past the range of resistances that can be given" with 
     expect result.stdout.contains("1 GΩ  1.017 ks        0 ns  3.625 nA  fails rise, high, bits\n")
   })
 }
+
+test "a bit that's violated at the nominal value fails the bits check" with scenarios {
+  with_tool(() => {
+    bus = "{bus_options(capacitance: "2p")} --data-capacitance 1.9p --setup 626n"
+    expect run_command("{bus} --mode fast 6200 6800") == CommandResult {
+      stdout: """
+        Pull-up  Line   Rise 30-70%   Slew rate  High after  Bits
+         6.2 kΩ  clock     10.51 ns  125.6 V/µs       15 ns  3 violated
+                 data      9.981 ns  132.2 V/µs       15 ns
+         6.8 kΩ  clock     11.52 ns  114.6 V/µs       17 ns  setup met
+                 data      10.95 ns  120.6 V/µs       16 ns
+
+        Pull-up      Rise  Clock high      Sink  Result
+          limit    300 ns      600 ns      3 mA
+         6.2 kΩ  10.51 ns     1235 ns  467.7 µA  fails bits
+         6.8 kΩ  11.52 ns     1233 ns  426.5 µA  ok
+
+        E24 values that fit: 1.3 kΩ, 3 kΩ, 3.9 kΩ to 5.6 kΩ, 6.8 kΩ to 160 kΩ
+        Suggested: 24 kΩ
+
+        """,
+    }
+  })
+}

@@ -3,6 +3,21 @@ import server/scenarios { CommandResult, read_file, run_command }
 import /src/bus { usual_setup }
 import /src/main { bus_options, saved_picture, usual_bus, with_tool }
 
+test "values can be spelled in several ways, and a repeated option's last is used" with scenarios {
+  with_tool(() => {
+    loads = "--capacitance 400p --capacitance 0.03nF"
+    command = "--supply 1V8 {loads} --clock 3.4MHz --bits 01_01 --out bus.svg 2k2 4.7kΩ"
+    expect run_command(command) == CommandResult {
+      stdout: """
+        Pull-up  Line  Rise 30-70%   Slew rate  High after  Bits
+         2.2 kΩ  both     55.92 ns  12.88 V/µs       80 ns  setup met
+         4.7 kΩ  both     119.5 ns  6.027 V/µs      170 ns  4 unclocked
+
+        """,
+    }
+  })
+}
+
 test "the setup window follows the clock rate, unless it's given" with scenarios {
   rates = [1, 100_000, 100_001, 400_000, 400_001, 1_000_000, 1_000_001]
   expect rates.map(rate => Int(usual_setup(rate))) == [250, 250, 100, 100, 50, 50, 10]

@@ -56,3 +56,32 @@ test "a resistance's outcome is on its clock's row" with scenarios {
     }
   })
 }
+
+test "bad bits are counted by kind" with scenarios {
+  with_tool(() => {
+    expect run_command("{bus_options(bits: "11110")} --data-capacitance 6000p 1000 10000")
+      == CommandResult {
+        stdout: """
+          Pull-up  Line   Rise 30-70%     Slew rate  High after  Bits
+             1 kΩ  clock     169.5 ns    7.789 V/µs      241 ns  2 violated, 1 misread
+                   data      5.084 µs   0.2596 V/µs     7224 ns
+            10 kΩ  clock     1.695 µs   0.7789 V/µs     2408 ns  5 unclocked
+                   data      50.84 µs  0.02596 V/µs    72239 ns
+
+          """,
+      }
+  })
+}
+
+test "a window that starts 1 ns before the data falls is violated" with scenarios {
+  with_tool(() => {
+    expect run_command("{bus_options(bits: "110")} --setup 867n 1000 1100") == CommandResult {
+      stdout: """
+        Pull-up  Line  Rise 30-70%   Slew rate  High after  Bits
+           1 kΩ  both     169.5 ns  7.789 V/µs      241 ns  2 violated
+         1.1 kΩ  both     186.4 ns  7.081 V/µs      265 ns  1 violated
+
+        """,
+    }
+  })
+}

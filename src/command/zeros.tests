@@ -75,3 +75,40 @@ test "a pattern of zeros has a 1 checked at the ends of the tolerance too" with 
     }
   })
 }
+
+test "only the pattern 1 is checked, though a later 1 can have 1 ns less" with scenarios {
+  with_tool(() => {
+    // A quarter of a period is 666⅔ ns, which the grid makes 667 in the first bit and 666 in the
+    // third.
+    bus = "{bus_options(capacitance: "100p", clock: "375000", bits: none)} --setup 667n"
+    expect run_command("{bus} --bits 000 --mode fast 1000") == CommandResult {
+      stdout: """
+        Pull-up  Line  Rise 30-70%   Slew rate  High after  Bits
+           1 kΩ  both     84.73 ns  15.58 V/µs      121 ns  setup met
+
+        Pull-up      Rise  Clock high    Sink  Result
+          limit    300 ns      600 ns    3 mA
+           1 kΩ  84.73 ns     1212 ns  2.9 mA  ok
+
+        E24 values that fit: 1 kΩ to 3.3 kΩ
+        Suggested: 1.8 kΩ
+
+        """,
+    }
+
+    expect run_command("{bus} --bits 001 --mode fast 1000") == CommandResult {
+      exit_code: 3,
+      stdout: """
+        Pull-up  Line  Rise 30-70%   Slew rate  High after  Bits
+           1 kΩ  both     84.73 ns  15.58 V/µs      121 ns  1 violated
+
+        Pull-up      Rise  Clock high    Sink  Result
+          limit    300 ns      600 ns    3 mA
+           1 kΩ  84.73 ns     1212 ns  2.9 mA  fails bits
+
+        E24 values that fit: none
+
+        """,
+    }
+  })
+}
