@@ -64,22 +64,6 @@ test "a bad bit fails by itself, and all four checks can fail at once" {
     == [:rise, :high, :sink, :bits]
 }
 
-test "a pattern of zeros passes bits only where a 1 does, at both ends and the nominal value" {
-  // With so little load, rounding decides where a 1 meets this window.
-  bus = Bus { ..fast_bus, clock_load: 2e-12, data_load: 1.9e-12, setup: 626, bits: [false, false] }
-  limits = Limits { ..fast, tolerance: 20.0 }
-  (nominal, passes) = each(
-    (2500.0, [false, true, true]),
-    (3200.0, [true, false, true]),
-    (2600.0, [true, true, false]),
-    (20_000.0, [true, true, true]),
-  )
-
-  one = Bus { ..bus, bits: [true] }
-  expect [0.8, 1.0, 1.2].map(share => Trace(one, nominal * share).passes()) == passes
-  expect Assessment(bus, limits, nominal).failed.has(:bits) == passes.has(false)
-}
-
 test "each figure is for its own end of the tolerance" {
   assessment = Assessment(fast_bus, Limits { ..fast, tolerance: 20.0 }, 1000.0)
   expect assessment.rise == Assessment(fast_bus, fast, 1200.0).rise
@@ -95,8 +79,13 @@ test "a bad bit counts at the bottom, the nominal value or the top alone" {
     (2500.0, [false, true, true]),
     (3200.0, [true, false, true]),
     (2600.0, [true, true, false]),
+    (20_000.0, [true, true, true]),
   )
 
-  expect [0.8, 1.0, 1.2].map(share => Trace(bus, nominal * share).passes()) == passes
-  expect Assessment(bus, Limits { ..fast, tolerance: 20.0 }, nominal).failed == [:bits]
+  // A pattern of zeros passes only where the pattern 1 does.
+  zeros = Bus { ..bus, bits: [false, false] }
+  (given, deciding) = each((bus, bus), (zeros, Bus { ..bus, bits: [true] }))
+  expect [0.8, 1.0, 1.2].map(share => Trace(deciding, nominal * share).passes()) == passes
+  failed: List<Check> = if passes.has(false) { [:bits] } else { [] }
+  expect Assessment(given, Limits { ..fast, tolerance: 20.0 }, nominal).failed == failed
 }
