@@ -77,15 +77,9 @@ pub fn Assessment.new(bus: Bus, limits: Limits, resistance: NominalOhms) -> Asse
   rise = rise_time(top, max(bus.clock_load, bus.data_load))
   high = shortest_high(bus, slowest)
   sink = sink_current(bus.supply, bottom)
-  var meets_bits =
-    slowest.passes() and Trace(bus, resistance).passes() and Trace(bus, bottom).passes()
-
-  // Zeros never make the data line rise, so they say nothing about real data.
-  if meets_bits and not bus.bits.has(true) {
-    one = Bus { ..bus, bits: [true] }
-    meets_bits =
-      Trace(one, top).passes() and Trace(one, resistance).passes() and Trace(one, bottom).passes()
-  }
+  meets_bits = passes_bits(bus, slowest)
+    and passes_bits(bus, Trace(bus, resistance))
+    and passes_bits(bus, Trace(bus, bottom))
 
   var failed = List<Check>()
   if rise > limits.mode.longest_rise { failed.push(:rise) }
@@ -107,6 +101,13 @@ pub fn passes_sink(bus: Bus, limits: Limits, resistance: NominalOhms) -> Bool {
   claim result == is_within_sink(bus, limits, resistance)
 
   can_sink(limits, sink_current(bus.supply, limits.bottom(resistance)))
+}
+
+// Makes the bits check at the trace's resistance. Zeros never make the data line rise, so they say
+// nothing about real data, and the pattern 1 has to pass as well.
+fn passes_bits(bus: Bus, trace: Trace) -> Bool {
+  if not trace.passes() { return false }
+  bus.bits.has(true) or Trace(Bus { ..bus, bits: [true] }, trace.resistance).passes()
 }
 
 fn rise_time(resistance: Ohms, load: Farads) -> F64 {
