@@ -1,7 +1,7 @@
 import ./units
 
 fn labels(duration: Int, width: Int) -> Text {
-  Axis(duration, width).ticks.map(tick => tick.label).join(", ")
+  Axis(duration, width).labels.map(label => label.text).join(", ")
 }
 
 test "ticks are at round times" {
@@ -13,16 +13,16 @@ test "ticks are at round times" {
 test "ticks are never finer than the grid" { expect labels(3, 900) == "0, 1 ns, 2 ns, 3 ns" }
 
 test "long labels get a longer step" {
-  expect Axis(100, 5600).ticks[1].time == 1
-  expect Axis(10_000, 560_000).ticks[1].time == 2
+  expect Axis(100, 5600).labels[1].time == 1
+  expect Axis(10_000, 560_000).labels[1].time == 2
 }
 
 test "each label is centered on its tick, and gives its exact time" (length: u32, more_width: u8) {
   axis = Axis(Int(length) * each(1, 1000) + 1, 900 + Int(more_width) * 20)
-  expect axis.ticks.size >= 2
-  for tick in axis.ticks {
-    expect units.parse_whole(tick.label, :second, scale: 9) == tick.time
-    expect (F64(tick.left) + F64(tick.width) / 2.0 - axis.x(tick.time)).abs() <= 1.0
+  expect axis.labels.size >= 2
+  for label in axis.labels {
+    expect units.parse_whole(label.text, :second, scale: 9) == label.time
+    expect (F64(label.left) + F64(label.width) / 2.0 - axis.x(label.time)).abs() <= 1.0
   }
 }
 
@@ -41,12 +41,12 @@ test "a label's unit is the largest in which the step needs at most one decimal 
     (999_999_999, "999999999 ns", "1999999998 ns"),
     (1_000_000_000, "1 s", "2 s"),
   ] {
-    expect [0, 1, 2].map(count => label_for(count * step, step)) == ["0", first, second]
+    expect [0, 1, 2].map(count => text_for(count * step, step)) == ["0", first, second]
   }
 }
 
 fn labels_with_step(duration: Int, step: Step) -> Text {
-  Axis.with_step(duration, 1000, step, none).ticks.map(tick => tick.label).join(", ")
+  Axis.with_step(duration, 1000, step, none).labels.map(label => label.text).join(", ")
 }
 
 test "a chosen step has a label at each multiple, up to and including the axis's end" {
@@ -58,9 +58,9 @@ test "a chosen step has a label at each multiple, up to and including the axis's
 test "labels are left out only once they would be under 16 pixels apart" {
   // From "10 ns" on, a label is 35 pixels wide.
   apart = Axis.with_step(20, 20 * 51, 1, none)
-  expect apart.ticks.size == 21 and apart.bare_ticks == []
+  expect apart.labels.size == 21 and apart.bare_ticks == []
   crowded = Axis.with_step(20, 20 * 50, 1, none)
-  expect crowded.ticks.map(tick => tick.time) == List.filled_by(11, count => 2 * count)
+  expect crowded.labels.map(label => label.time) == List.filled_by(11, count => 2 * count)
   expect crowded.bare_ticks == List.filled_by(10, count => 2 * count + 1)
 }
 
@@ -73,7 +73,7 @@ test "labels that are thinned out keep the step's unit" {
 
 test "labels divide a bit or are whole bits apart, if a bit is a whole number of ticks" {
   // A nanosecond is a pixel here, so labels of up to 42 pixels need 58 ns.
-  for (step, bit, label_step) in [
+  for (step, bit, label_interval) in [
     (10, 120, 60),
     (10, 70, 70),
     (10, 130, 130),
@@ -83,7 +83,7 @@ test "labels divide a bit or are whole bits apart, if a bit is a whole number of
     (1, 116, 58),
     (1, 59, 100),  // The ticks that are drawn are 2 ns apart.
   ] {
-    expect Axis.with_step(999, 999, step, bit).ticks[1].time == label_step
+    expect Axis.with_step(999, 999, step, bit).labels[1].time == label_interval
   }
 }
 
@@ -98,12 +98,12 @@ test "any step gives even ticks at its multiples, and exact labels" (length: u32
   step = Step.of(Int(size) % each(30, 10_000_000) * each(1, 100) + each(1, 100))
     else panic("it's in range")
   axis = Axis.with_step(duration, 1000, step, each(none, 12 * step))
-  for tick in axis.ticks {
-    expect units.parse_whole(tick.label, :second, scale: 9) == tick.time
-    expect (F64(tick.left) + F64(tick.width) / 2.0 - axis.x(tick.time)).abs() <= 1.0
+  for label in axis.labels {
+    expect units.parse_whole(label.text, :second, scale: 9) == label.time
+    expect (F64(label.left) + F64(label.width) / 2.0 - axis.x(label.time)).abs() <= 1.0
   }
 
-  times = (axis.ticks.map(tick => tick.time) + axis.bare_ticks).sorted()
+  times = (axis.labels.map(label => label.time) + axis.bare_ticks).sorted()
   interval = if step * 1000 >= 2 * duration { Int(step) } else { times[1] }
   expect interval % step == 0 and interval * 1000 >= 2 * duration
   expect times == List.filled_by(duration / interval + 1, count => count * interval)

@@ -43,8 +43,8 @@ pub fn time_axis(bus: Bus, step: Step?) -> Axis {
 // Passes the file to `add` a panel at a time.
 pub fn write<E>(bus: Bus, traces: [Trace], review: Review?, axis: Axis, add: fn([u8]) fails E) {
   // The very longest labels can stick out past the margin.
-  last_tick = axis.ticks.last() else panic("there's always a tick at 0")
-  width = left_margin + max(axis.width + right_margin, last_tick.left + last_tick.width)
+  last_label = axis.labels.last() else panic("there's always a label at 0")
+  width = left_margin + max(axis.width + right_margin, last_label.left + last_label.width)
   added = if review is none { 0 } else { line_height }
   height = header_height + added + traces.size * (added + panel_height)
   opening: Html = """
@@ -231,10 +231,10 @@ fn setup_window(crossing: Int, setup: Int, axis: Axis) -> Html {
 fn ticks(axis: Axis) -> Html {
   color = css(palette.faint_ink)
   var marks = List<Html>()
-  for tick in axis.ticks {
-    x = pixels(axis.x(tick.time))
+  for label in axis.labels {
+    x = pixels(axis.x(label.time))
     marks.push("""
-      <line x1="{x}" x2="{x}" y2="5" stroke="{color}"/><text x="{tick.left}" y="19" textLength="{tick.width}" lengthAdjust="spacingAndGlyphs">{tick.label}</text>
+      <line x1="{x}" x2="{x}" y2="5" stroke="{color}"/><text x="{label.left}" y="19" textLength="{label.width}" lengthAdjust="spacingAndGlyphs">{label.text}</text>
 
       """)
   }
