@@ -76,21 +76,17 @@ spec fn Axis.has_ticks_every(self, division: Int) -> Bool {
     and every time in @bare_ticks { time % division == 0 }
 }
 
-// Uses the smallest step of 1, 2 or 5 times a power of ten whose labels fit. A step that's longer
+// Uses the smallest round step whose labels fit. A step that's longer
 // than the axis always does, since it has only the tick at 0.
 pub fn Axis.new(duration: Int, width: Int) -> Axis {
   require duration > 0, width > 0
 
-  var power = 1
+  var step = 0
   loop {
-    for step in [power, 2 * power, 5 * power] {
-      if scale(step, duration, width) < F64(least_default_tick_gap) { continue }
-      if labels_every(step, step, duration, width) is some(labels) {
-        return Axis { duration, width, labels, bare_ticks: [], notice: none }
-      }
-    }
-
-    power *= 10
+    step = next_round_number(step)
+    if scale(step, duration, width) < F64(least_default_tick_gap) { continue }
+    labels = labels_every(step, step, duration, width) else continue
+    return Axis { duration, width, labels, bare_ticks: [], notice: none }
   }
 }
 
@@ -127,11 +123,9 @@ pub fn Axis.with_step(duration: Int, width: Int, step: Step, bit: Int?) -> Axis 
     "ticks every {text_for(tick_interval, step)}"
   }
 
-  var ticks_per_label = 0
+  var label_interval = 0
   loop {
-    ticks_per_label += 1
-    label_interval = ticks_per_label * tick_interval
-    if not suits_labels(label_interval, tick_interval, bit) { continue }
+    label_interval = next_label_interval(label_interval, tick_interval, bit)
     labels = labels_every(label_interval, step, duration, width) else continue
     times = List.filled_by(duration / tick_interval + 1, count => count * tick_interval)
     bare_ticks = times.filter(time => time % label_interval != 0)
@@ -145,29 +139,44 @@ pub fn Axis.with_step(duration: Int, width: Int, step: Step, bit: Int?) -> Axis 
   }
 }
 
-// If the ticks keep in step with the bits, so do the labels. If not, they're at every tick, or
-// every 2nd, 5th, 10th, 20th or so on.
-fn suits_labels(label_interval: Int, tick_interval: Int, bit: Int?) -> Bool {
-  require 0 < tick_interval <= label_interval
-
-  if bit is some(length) and length % tick_interval == 0 {
-    return length % label_interval == 0 or label_interval % length == 0
-  }
-
-  var count = label_interval / tick_interval
-  while count % 10 == 0 { count /= 10 }
-  count is 1 | 2 | 5
-}
-
-// Returns the least of 1, 2, 5, 10, 20 and so on times `step` whose ticks can be told apart.
+// Returns the least round number of steps at which the ticks can be told apart, as a time.
 fn tick_interval_for(step: Step, duration: Int, width: Int) -> Int {
   claim result > 0 and result % step == 0
   claim if scale(step, duration, width) >= 2.0 { result == step }
 
-  var power: Int = step
+  var count = 1
+  while scale(count * step, duration, width) < F64(least_tick_gap) {
+    count = next_round_number(count)
+  }
+
+  count * step
+}
+
+// Returns the interval to try for the labels after `last`. If the ticks keep in step with the bits,
+// so do the labels. If not, they're a round number of ticks apart.
+fn next_label_interval(last: Int, tick_interval: Int, bit: Int?) -> Int {
+  require last >= 0, tick_interval > 0
+
+  var count = last / tick_interval
+  if bit is some(length) and length % tick_interval == 0 {
+    loop {
+      count += 1
+      interval = count * tick_interval
+      if length % interval == 0 or interval % length == 0 { return interval }
+    }
+  }
+
+  next_round_number(count) * tick_interval
+}
+
+// The round numbers are 1, 2, 5, 10, 20, 50 and so on. Returns the first that's above `last`.
+fn next_round_number(last: Int) -> Int {
+  claim result > last and result > 0
+
+  var power = 1
   loop {
-    for multiple in [power, 2 * power, 5 * power] {
-      if scale(multiple, duration, width) >= F64(least_tick_gap) { return multiple }
+    for number in [power, 2 * power, 5 * power] {
+      if number > last { return number }
     }
 
     power *= 10

@@ -4,6 +4,15 @@ fn labels(duration: Int, width: Int) -> Text {
   Axis(duration, width).labels.map(label => label.text).join(", ")
 }
 
+test next_round_number {
+  0   => 1
+  1   => 2
+  2   => 5
+  5   => 10
+  30  => 50
+  500 => 1000
+}
+
 test "ticks are at round times" {
   expect labels(10_000, 300) == "0, 2 µs, 4 µs, 6 µs, 8 µs, 10 µs"
   expect labels(1700, 300) == "0, 0.5 µs, 1.0 µs, 1.5 µs"
