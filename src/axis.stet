@@ -3,6 +3,7 @@
 // A tick is a mark on the axis, and a label is the time that's written under one. The step is the
 // time between ticks that was asked for. An interval is the time between the ticks, or the labels,
 // that there's room for. Times are in nanoseconds, and widths and gaps are in pixels.
+import ./notation { Notation, is_exact }
 
 // Labels are drawn to fit this width, so they keep apart in any font.
 const char_width = 7
@@ -32,24 +33,6 @@ spec fn are_apart(labels: [Label]) -> Bool {
 // Without this, labels could be kept apart by leaving them all out, or by giving them no room.
 spec fn have_room(labels: [Label]) -> Bool {
   labels.size > 0 and every label in labels { label.width >= label.text.char_count() * 7 }
-}
-
-// `text` gives `time` exactly, in one of the four units.
-spec fn is_exact(text: Str, time: Int) -> Bool {
-  (time == 0 and text == "0")
-    or text == "{time} ns"
-    or is_exact_in(text, time, 1000, "µs")
-    or is_exact_in(text, time, 1_000_000, "ms")
-    or is_exact_in(text, time, 1_000_000_000, "s")
-}
-
-spec fn is_exact_in(text: Str, time: Int, size: Int, symbol: Str) -> Bool {
-  require size > 0
-
-  whole = time / size
-  tenths = time * 10 / size - whole * 10
-  (whole * size == time and text == "{whole} {symbol}")
-    or ((whole * 10 + tenths) * size == time * 10 and text == "{whole}.{tenths} {symbol}")
 }
 
 pub type Axis {
@@ -85,7 +68,7 @@ pub fn Axis.new(duration: Int, width: Int) -> Axis {
   loop {
     step = next_round_number(step)
     if scale(step, duration, width) < F64(least_default_tick_gap) { continue }
-    labels = labels_every(step, step, duration, width) else continue
+    labels = labels_every(step, Notation.for_step(step), duration, width) else continue
     return Axis { duration, width, labels, bare_ticks: [], notice: none }
   }
 }
@@ -107,7 +90,8 @@ pub fn Axis.with_step(duration: Int, width: Int, step: Step, bit: Int?) -> Axis 
   claim result.duration == duration and result.has_ticks_every(division)
   claim match result.notice {
     none => division == step
-    some(words) => division != step and words == "ticks every {text_for(division, step)}"
+    some(words) =>
+      division != step and words == "ticks every {Notation.for_step(step).write(division)}"
   }
 
   // If the ticks keep in step with the bits, so do the labels.
@@ -116,17 +100,18 @@ pub fn Axis.with_step(duration: Int, width: Int, step: Step, bit: Int?) -> Axis 
       and every count, label in result.labels { label.time == count * second.time }
   }
 
+  notation = Notation.for_step(step)
   tick_interval = tick_interval_for(step, duration, width)
   notice: Text? = if tick_interval == step {
     none
   } else {
-    "ticks every {text_for(tick_interval, step)}"
+    "ticks every {notation.write(tick_interval)}"
   }
 
   var label_interval = 0
   loop {
     label_interval = next_label_interval(label_interval, tick_interval, bit)
-    labels = labels_every(label_interval, step, duration, width) else continue
+    labels = labels_every(label_interval, notation, duration, width) else continue
     times = List.filled_by(duration / tick_interval + 1, count => count * tick_interval)
     bare_ticks = times.filter(time => time % label_interval != 0)
 
@@ -187,14 +172,14 @@ pub fn Axis.x(self, time: Int) -> F64 { scale(time, @duration, @width) }
 
 fn scale(time: Int, duration: Int, width: Int) -> F64 { F64(time) * F64(width) / F64(duration) }
 
-// `step` sets the labels' unit. Returns none if two labels would be too close.
-fn labels_every(interval: Int, step: Int, duration: Int, width: Int) -> List<Label>? {
-  require interval > 0, step > 0, interval % step == 0
+// Returns none if two labels would be too close.
+fn labels_every(interval: Int, notation: Notation, duration: Int, width: Int) -> List<Label>? {
+  require interval > 0, notation.can_write(interval)
   claim if result is some(labels) { are_apart(labels) }
   claim if result is some(labels) and duration > 0 { have_room(labels) }
   claim if result is some(labels) and duration > 0 {
     every label in labels {
-      label.time % step == 0 and 0 <= label.time <= duration and is_exact(label.text, label.time)
+      0 <= label.time <= duration and is_exact(label.text, label.time)
     }
   }
 
@@ -208,7 +193,7 @@ fn labels_every(interval: Int, step: Int, duration: Int, width: Int) -> List<Lab
     invariant every label in labels { is_exact(label.text, label.time) }
 
     time = count * interval
-    text = text_for(time, step)
+    text = notation.write(time)
     text_width = text.char_count() * char_width
     middle = scale(time, duration, width).round().to_int() else panic("a tick is on the axis")
     left = middle - text_width / 2
@@ -220,18 +205,4 @@ fn labels_every(interval: Int, step: Int, duration: Int, width: Int) -> List<Lab
   }
 
   labels
-}
-
-// Writes the time exactly, in the largest unit in which the step needs at most one decimal place.
-fn text_for(time: Int, step: Int) -> Text {
-  require time >= 0, step > 0, time % step == 0
-  claim is_exact(result, time)
-
-  if time == 0 { return "0" }
-  for (size, symbol) in [(1_000_000_000, "s"), (1_000_000, "ms"), (1000, "µs")] {
-    if step % size == 0 { return "{time / size} {symbol}" }
-    if step % (size / 10) == 0 { return "{time / size}.{time % size / (size / 10)} {symbol}" }
-  }
-
-  "{time} ns"
 }
