@@ -22,8 +22,7 @@ pub type Step = Int where 1 <= it <= 1_000_000_000
 // The text takes up `left..left + width`.
 pub data Label { time: Int, text: Text, left: Int, width: Int }
 
-// The gap is written out again here, so that a slip in `least_label_gap` can't change the claim
-// too.
+// The gap is written out again here, so that a slip in its constant can't change the claim too.
 spec fn are_apart(labels: [Label]) -> Bool {
   every j in 0..labels.size {
     every i in 0..j { labels[i].left + labels[i].width + 16 <= labels[j].left }
@@ -38,29 +37,31 @@ spec fn have_room(labels: [Label]) -> Bool {
 pub type Axis {
   pub readonly duration: Int,
   pub readonly width: Int,
+  tick_interval: Int,
   pub readonly labels: List<Label>,
   pub readonly bare_ticks: List<Int>,  // the times of the ticks that have no room for a label
-  // how far apart the ticks are, if that isn't the step that was chosen
-  pub readonly notice: Text?,
+  pub readonly notice: Text?,          // gives the tick interval, if that isn't the step
 }
   claim are_apart(@labels)
   claim have_room(@labels)
   claim every label in @labels { is_exact(label.text, label.time) }
 
+  // There's a tick at each multiple of the tick interval along the axis, and at no other time.
+  claim @tick_interval > 0
+  claim every count in 0..=@duration / @tick_interval { @has_tick_at(count * @tick_interval) }
+  claim every label in @labels { @is_due_a_tick(label.time) }
+  claim every time in @bare_ticks { @is_due_a_tick(time) }
+
 spec fn Axis.has_tick_at(self, time: Int) -> Bool {
   @bare_ticks.has(time) or any label in @labels { label.time == time }
 }
 
-// There's a tick at each multiple of `division`, and at no other time.
-spec fn Axis.has_ticks_every(self, division: Int) -> Bool {
-  division > 0
-    and (every count in 0..=@duration / division { @has_tick_at(count * division) })
-    and (every label in @labels { label.time % division == 0 })
-    and every time in @bare_ticks { time % division == 0 }
+spec fn Axis.is_due_a_tick(self, time: Int) -> Bool {
+  0 <= time <= @duration and @tick_interval > 0 and time % @tick_interval == 0
 }
 
-// Uses the smallest round step whose labels fit. A step that's longer
-// than the axis always does, since it has only the tick at 0.
+// Uses the least round number of nanoseconds whose labels fit as its step. One that's longer than
+// the axis always does, since it has only the tick at 0.
 pub fn Axis.new(duration: Int, width: Int) -> Axis {
   require duration > 0, width > 0
 
@@ -69,7 +70,7 @@ pub fn Axis.new(duration: Int, width: Int) -> Axis {
     step = next_round_number(step)
     if scale(step, duration, width) < F64(least_default_tick_gap) { continue }
     labels = labels_every(step, Notation.for_step(step), duration, width) else continue
-    return Axis { duration, width, labels, bare_ticks: [], notice: none }
+    return Axis { duration, width, tick_interval: step, labels, bare_ticks: [], notice: none }
   }
 }
 
@@ -77,25 +78,24 @@ pub fn Axis.new(duration: Int, width: Int) -> Axis {
 // and then the ticks. `bit` is how long a bit lasts, if that's a whole number of nanoseconds.
 pub fn Axis.with_step(duration: Int, width: Int, step: Step, bit: Int?) -> Axis {
   require duration > 0, width > 0
-  claim every label in result.labels { label.time % step == 0 and 0 <= label.time <= duration }
-  claim every time in result.bare_ticks { time % step == 0 and 0 <= time <= duration }
+  claim result.duration == duration
+  claim result.tick_interval == tick_interval_for(step, duration, width)
 
-  // No multiple goes without a tick, unless they'd be less than 2 pixels apart.
-  claim if scale(step, duration, width) >= 2.0 {
-    every count in 0..=duration / step { result.has_tick_at(count * step) }
-  }
+  // Ticks are a whole number of steps apart, and one step unless that would be under 2 pixels.
+  claim result.tick_interval % step == 0
+  claim if scale(step, duration, width) >= 2.0 { result.tick_interval == step }
 
   // Ticks are one step apart, or else the notice says how far apart they are.
-  spec division = tick_interval_for(step, duration, width)
-  claim result.duration == duration and result.has_ticks_every(division)
   claim match result.notice {
-    none => division == step
-    some(words) =>
-      division != step and words == "ticks every {Notation.for_step(step).write(division)}"
+    none => result.tick_interval == step
+    some(words) => result.tick_interval != step
+      and words == "ticks every {Notation.for_step(step).write(result.tick_interval)}"
   }
 
   // If the ticks keep in step with the bits, so do the labels.
-  claim if bit is some(length) and length % division == 0 and result.labels.get(1) is some(second) {
+  claim if bit is some(length)
+      and length % result.tick_interval == 0
+      and result.labels.get(1) is some(second) {
     (length % second.time == 0 or second.time % length == 0)
       and every count, label in result.labels { label.time == count * second.time }
   }
@@ -120,11 +120,11 @@ pub fn Axis.with_step(duration: Int, width: Int, step: Step, bit: Int?) -> Axis 
       bare_ticks.has(time) or labels[time / label_interval].time == time
     }
 
-    return Axis { duration, width, labels, bare_ticks, notice }
+    return Axis { duration, width, tick_interval, labels, bare_ticks, notice }
   }
 }
 
-// Returns the least round number of steps at which the ticks can be told apart, as a time.
+// Ticks are the least round number of steps apart at which they don't run together.
 fn tick_interval_for(step: Step, duration: Int, width: Int) -> Int {
   claim result > 0 and result % step == 0
   claim if scale(step, duration, width) >= 2.0 { result == step }
