@@ -3,43 +3,30 @@ import cli
 import io
 import unix { Stderr }
 import ./axis { Axis }
-import ./bus { Bus }
 import ./options { Options }
 import ./picture
 import ./report
-import ./review { Review }
-import ./timing { Trace }
+import ./results { Results }
 
-// Whether these are the bus that was asked for, its review if there's a mode, and its trace for
-// each resistance in turn. With a mode, those are the resistances that the review assessed.
-spec fn is_as_asked(given: Options, bus: Bus, traces: [Trace], review: Review?) -> Bool {
-  identical(bus, given.bus()) and match review {
-    none => given.mode is none
-      and traces.size == given.resistances.size
-      and every index, trace in traces {
-        identical(trace, Trace(bus, given.resistances[index].ohms))
-      }
-    some(found) => given.limits() is some(limits)
-      and identical(found, Review(bus, limits, given.pull_ups()))
-      and traces.size == found.assessments.size
-      and every index, trace in traces {
-        identical(trace, Trace(bus, found.assessments[index].resistance))
-      }
-  }
+// Whether these are the results for the bus, the limits and the resistances that were given.
+spec fn is_as_asked(given: Options, results: Results) -> Bool {
+  identical(results, Results(given.bus(), given.limits(), given.pull_ups()))
 }
 
-spec fn has_none_ok(review: Review?) -> Bool {
-  review is some(found) and every assessment in found.assessments { not assessment.is_ok() }
+spec fn has_none_ok(results: Results) -> Bool {
+  results.advice is not none and every each in results.candidates {
+    each.assessment is some(checked) and not checked.is_ok()
+  }
 }
 
 fn main() -> u8 {
   // The picture and the tables are made from the same results.
-  claim before picture.write(bus, traces, review, _, _) {
-    any cli.read<Options>(_, _, _, _, _) returned given { is_as_asked(given, bus, traces, review) }
+  claim before picture.write(results, _, _) {
+    any cli.read<Options>(_, _, _, _, _) returned given { is_as_asked(given, results) }
   }
 
-  claim before report.tables(bus, traces, review) {
-    any cli.read<Options>(_, _, _, _, _) returned given { is_as_asked(given, bus, traces, review) }
+  claim before report.tables(results) {
+    any cli.read<Options>(_, _, _, _, _) returned given { is_as_asked(given, results) }
   }
 
   // The axis is laid out with the step that was given, or with none if none was.
@@ -47,9 +34,9 @@ fn main() -> u8 {
     any cli.read<Options>(_, _, _, _, _) returned given { step == given.tick?.nanoseconds }
   }
 
-  claim before picture.write(bus, _, _, axis, _) {
+  claim before picture.write(results, axis, _) {
     any picture.time_axis(drawn, _) returned laid_out {
-      identical(drawn, bus) and identical(axis, laid_out)
+      identical(drawn, results.bus) and identical(axis, laid_out)
     }
   }
 
@@ -58,7 +45,7 @@ fn main() -> u8 {
   // Standard error gets the picture's own notice, at most once.
   claim io.print_error.calls.size <= 1
   claim before io.print_error(text) {
-    any picture.write(_, _, _, axis, _) returned _ {
+    any picture.write(_, axis, _) returned _ {
       axis.notice is some(words) and text == "pullup: {words}"
     }
   }
@@ -66,14 +53,14 @@ fn main() -> u8 {
   // The table is printed only once the picture is saved, and 0 or 3 means that both were written.
   claim before print_table(_, _) { io.save_or_print returned _ }
   claim before print_table(text, _) {
-    any report.tables(_, _, _) returned rows { text == rows }
+    any report.tables(_) returned rows { text == rows }
   }
 
   claim if result is 0 | 3 { picture.write returned _ and print_table returned _ }
 
   // The exit code goes by the same results as the tables.
   claim if result is 0 | 3 {
-    every report.tables(_, _, review) returned _ { (result == 3) == has_none_ok(review) }
+    every report.tables(results) returned _ { (result == 3) == has_none_ok(results) }
   }
 
   // There's no other way to print, apart from the help, the axis's notice and the reports of
@@ -82,26 +69,23 @@ fn main() -> u8 {
   claim never uses Stderr except [print_table, io.print_error, cli.report, io.report]
 
   given = options.from_command_line() catch e { return cli.report(e) }
-  bus = given.bus()
-  review = given.limits().map(limits => Review(bus, limits, given.pull_ups()))
-  resistances = review?.resistances() else given.pull_ups()
-  traces = resistances.map(resistance => Trace(bus, resistance))
-  axis = picture.time_axis(bus, given.tick?.nanoseconds)
-  free_stream = save_picture(given.out.path(), bus, traces, review, axis) catch e {
+  results = Results(given.bus(), given.limits(), given.pull_ups())
+  axis = picture.time_axis(results.bus, given.tick?.nanoseconds)
+  free_stream = save_picture(given.out.path(), results, axis) catch e {
     return io.report(1, "pullup: can't save the picture: {e}")
   }
 
-  print_table(report.tables(bus, traces, review), free_stream) catch e {
+  print_table(report.tables(results), free_stream) catch e {
     return io.report(1, "pullup: can't print the table: {e}")
   }
 
-  if review is some(found) and not found.has_ok() { 3 } else { 0 }
+  if results.fails_mode() { 3 } else { 0 }
 }
 
 type Stream = stdout | stderr
 
 // Returns the stream that's left for the table.
-fn save_picture(out: Path, bus: Bus, traces: [Trace], review: Review?, axis: Axis) -> Stream {
+fn save_picture(out: Path, results: Results, axis: Axis) -> Stream {
   // These are asked first, since a save replaces the file.
   takes_stdout = would_spoil(out, "/dev/stdout")
   notice = if axis.notice is some(words) and not would_spoil(out, "/dev/stderr") {
@@ -110,7 +94,7 @@ fn save_picture(out: Path, bus: Bus, traces: [Trace], review: Review?, axis: Axi
     none
   }
 
-  io.save_or_print(out, add => picture.write(bus, traces, review, axis, add))
+  io.save_or_print(out, add => picture.write(results, axis, add))
   if notice is some(words) { io.print_error("pullup: {words}") }
   if takes_stdout { :stderr } else { :stdout }
 }

@@ -1,14 +1,14 @@
 // Lays out the SVG: a title, and then a panel for each resistance. Distances are in pixels.
 import markup
+import ./advice { Advice }
 import ./axis { Axis, Step }
 import ./bus { Bus }
-import ./checks { Assessment }
 import ./lane { pixels }
 import ./palette { css, tint }
 import ./report
-import ./review { Review }
+import ./results { Candidate, Results }
 import ./rise { high_threshold }
-import ./timing { Bit, Trace, Verdict }
+import ./timing { Bit, Verdict }
 import ./units
 
 const page_margin = 20
@@ -41,29 +41,28 @@ pub fn time_axis(bus: Bus, step: Step?) -> Axis {
 }
 
 // Passes the file to `add` a panel at a time.
-pub fn write<E>(bus: Bus, traces: [Trace], review: Review?, axis: Axis, add: fn([u8]) fails E) {
+pub fn write<E>(results: Results, axis: Axis, add: fn([u8]) fails E) {
   // The very longest labels can stick out past the margin.
   last_label = axis.labels.last() else panic("there's always a label at 0")
   width = left_margin + max(axis.width + right_margin, last_label.left + last_label.width)
-  added = if review is none { 0 } else { line_height }
-  height = header_height + added + traces.size * (added + panel_height)
+  added = if results.advice is none { 0 } else { line_height }
+  height = header_height + added + results.candidates.size * (added + panel_height)
   opening: Html = """
     <svg xmlns="http://www.w3.org/2000/svg" width="{width}" height="{height}" viewBox="0 0 {width} {height}" font-family="DejaVu Sans, Verdana, sans-serif" font-size="11" fill="{css(palette.ink)}">
     <rect width="{width}" height="{height}" fill="{css(palette.paper)}"/>
-    {header(bus, review)}{notice(axis)}
+    {header(results.bus, results.advice)}{notice(axis)}
 
     """
   add(opening.xml())
-  for index, trace in traces {
+  for index, candidate in results.candidates {
     top = header_height + added + index * (added + panel_height) + added
-    assessment = review.map(found => found.assessments[index])
-    add(panel(bus, trace, assessment, axis, top).xml())
+    add(panel(results.bus, candidate, axis, top).xml())
   }
 
   add("</svg>\n")
 }
 
-fn header(bus: Bus, review: Review?) -> Html {
+fn header(bus: Bus, advice: Advice?) -> Html {
   clock_load = units.show(bus.clock_load, :farad)
   loads = if bus.clock_load == bus.data_load {
     "{clock_load} on each line"
@@ -73,7 +72,7 @@ fn header(bus: Bus, review: Review?) -> Html {
 
   supply = units.show(bus.supply, :volt)
   rate = units.show(F64(bus.rate), :hertz)
-  rest: Html = if review is some(found) {
+  rest: Html = if advice is some(found) {
     "{mode_line(found)}\n{legend(63 + line_height)}"
   } else {
     legend(63)
@@ -95,11 +94,11 @@ fn notice(axis: Axis) -> Html {
     """
 }
 
-fn mode_line(review: Review) -> Html {
-  limits = review.limits
+fn mode_line(advice: Advice) -> Html {
+  limits = advice.limits
   rise = units.show(limits.mode.longest_rise, :second)
   sink = units.show(limits.sink, :ampere)
-  suggestion = if review.suggestion() is some(value) {
+  suggestion = if advice.suggestion() is some(value) {
     "suggested {units.show(value, :ohm)}"
   } else {
     "no E24 value fits"
@@ -144,12 +143,13 @@ table meaning(verdict: Verdict) -> Str {
   :unclocked => "unclocked: SCL never high"
 }
 
-fn panel(bus: Bus, trace: Trace, assessment: Assessment?, axis: Axis, top: Int) -> Html {
+fn panel(bus: Bus, candidate: Candidate, axis: Axis, top: Int) -> Html {
+  trace = candidate.trace
   bits = List.filled_by(trace.bits.size, index => bit_column(bus, trace.bits[index], index, axis))
 
   """
     <g class="panel" transform="translate({left_margin} {top})">
-    {heading(bus, trace, assessment, axis)}
+    {heading(bus, candidate, axis)}
     {bits}
     <g class="clock" transform="translate(0 {clock_top})">
     {lane.draw("SCL", trace.clock, palette.clock, bus.supply, axis)}
@@ -164,7 +164,8 @@ fn panel(bus: Bus, trace: Trace, assessment: Assessment?, axis: Axis, top: Int) 
 }
 
 // A result has its own line, since the edges' figures can fill the other.
-fn heading(bus: Bus, trace: Trace, assessment: Assessment?, axis: Axis) -> Html {
+fn heading(bus: Bus, candidate: Candidate, axis: Axis) -> Html {
+  Candidate { trace, assessment } = candidate
   clock =
     "rise {report.rise_time(trace.clock.rise)}, slew {report.slew_rate(trace.clock.rise, bus)}"
   data = "rise {report.rise_time(trace.data.rise)}, slew {report.slew_rate(trace.data.rise, bus)}"

@@ -1,9 +1,11 @@
 // The tables that the command prints, and the words that the picture shares with them.
 import unicode
+import ./advice { Advice }
 import ./bus { Bus }
 import ./checks { Assessment }
 import ./e24
-import ./review { Review }
+import ./mode { Limits }
+import ./results { Candidate, Results }
 import ./rise { Rise }
 import ./timing { Trace, Verdict }
 import ./units
@@ -31,11 +33,12 @@ fn row(resistance: Str, line: Str, rise: Rise, bus: Bus, result: Str) -> List<Te
 }
 
 // Gives each resistance a row, or one for each line if their loads differ.
-fn rise_table(bus: Bus, traces: [Trace]) -> Text {
+fn rise_table(bus: Bus, candidates: [Candidate]) -> Text {
   var rows: List<List<Text>> = [
     ["Pull-up", "Line", "Rise 30-70%", "Slew rate", "High after", "Bits"],
   ]
-  for trace in traces {
+  for candidate in candidates {
+    trace = candidate.trace
     resistance = units.show(trace.resistance, :ohm)
     if bus.clock_load == bus.data_load {
       rows.push(row(resistance, "both", trace.clock.rise, bus, outcome(trace)))
@@ -58,13 +61,13 @@ fn figures(rise: F64, high: Int, sink: F64) -> List<Text> {
   [units.show(rise, :second), "{high} ns", units.show(sink, :ampere)]
 }
 
-fn limits_table(review: Review) -> Text {
-  limits = review.limits
+fn limits_table(limits: Limits, candidates: [Candidate]) -> Text {
   var rows: List<List<Text>> = [
     ["Pull-up", "Rise", "Clock high", "Sink", "Result"],
     ["limit"] + figures(limits.mode.longest_rise, limits.mode.shortest_high, limits.sink),
   ]
-  for each in review.assessments {
+  for candidate in candidates {
+    each = candidate.assessment else panic("a mode assesses every candidate")
     resistance = units.show(each.resistance, :ohm)
     rows.push([resistance] + figures(each.rise, each.high, each.sink) + [result(each)])
   }
@@ -72,9 +75,9 @@ fn limits_table(review: Review) -> Text {
   unicode.format_table(rows, [:right, :right, :right, :right, :left])
 }
 
-fn advice(review: Review) -> Text {
-  suggestion = review.suggestion() else return "E24 values that fit: none\n"
-  runs = e24.runs(review.fitting).map(((first, last)) => {
+fn advice_lines(advice: Advice) -> Text {
+  suggestion = advice.suggestion() else return "E24 values that fit: none\n"
+  runs = e24.runs(advice.fitting).map(((first, last)) => {
     from = units.show(first, :ohm)
     if first == last { from } else { "{from} to {units.show(last, :ohm)}" }
   })
@@ -82,7 +85,8 @@ fn advice(review: Review) -> Text {
   "E24 values that fit: {runs.join(", ")}\nSuggested: {units.show(suggestion, :ohm)}\n"
 }
 
-pub fn tables(bus: Bus, traces: [Trace], review: Review?) -> Text {
-  nominal = rise_table(bus, traces)
-  if review is some(found) { "{nominal}\n{limits_table(found)}\n{advice(found)}" } else { nominal }
+pub fn tables(results: Results) -> Text {
+  nominal = rise_table(results.bus, results.candidates)
+  advice = results.advice else return nominal
+  "{nominal}\n{limits_table(advice.limits, results.candidates)}\n{advice_lines(advice)}"
 }
