@@ -71,32 +71,37 @@ fn main() -> u8 {
   given = options.from_command_line() catch e { return cli.report(e) }
   results = Results(given.bus(), given.limits(), given.pull_ups())
   axis = picture.time_axis(results.bus, given.tick?.nanoseconds)
-  free_stream = save_picture(given.out.path(), results, axis) catch e {
-    return io.report(1, "pullup: can't save the picture: {e}")
-  }
+  out = given.out.path()
 
-  print_table(report.tables(results), free_stream) catch e {
+  // These are asked first, since a save replaces the file.
+  stream = stream_for_table(out) catch e { return report_unsaved(e) }
+  notice = notice_to_print(axis, out) catch e { return report_unsaved(e) }
+
+  save_picture(out, results, axis) catch e { return report_unsaved(e) }
+  if notice is some(words) { io.print_error("pullup: {words}") }
+  print_table(report.tables(results), stream) catch e {
     return io.report(1, "pullup: can't print the table: {e}")
   }
 
   if results.fails_mode() { 3 } else { 0 }
 }
 
+fn save_picture(out: Path, results: Results, axis: Axis) {
+  io.save_or_print(out, add => picture.write(results, axis, add))
+}
+
+fn report_unsaved(error: io.Error) -> u8 { io.report(1, "pullup: can't save the picture: {error}") }
+
 type Stream = stdout | stderr
 
-// Returns the stream that's left for the table.
-fn save_picture(out: Path, results: Results, axis: Axis) -> Stream {
-  // These are asked first, since a save replaces the file.
-  takes_stdout = would_spoil(out, "/dev/stdout")
-  notice = if axis.notice is some(words) and not would_spoil(out, "/dev/stderr") {
-    words
-  } else {
-    none
-  }
+fn stream_for_table(out: Path) -> Stream {
+  if would_spoil(out, "/dev/stdout") { :stderr } else { :stdout }
+}
 
-  io.save_or_print(out, add => picture.write(results, axis, add))
-  if notice is some(words) { io.print_error("pullup: {words}") }
-  if takes_stdout { :stderr } else { :stdout }
+// If the picture itself goes to standard error, only the picture gives the notice.
+fn notice_to_print(axis: Axis, out: Path) -> Text? {
+  words = try axis.notice
+  if would_spoil(out, "/dev/stderr") { none } else { words }
 }
 
 // If `out` is the file or pipe that a stream goes to, text there would spoil the picture. A
