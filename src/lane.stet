@@ -3,16 +3,15 @@ import markup
 import shading { Rgb }
 import ./axis { Axis }
 import ./curve { Sample, sample_pulse, undefined_area }
+import ./layout { lane_height, name_left }
 import ./line { Line }
 import ./palette { css, tint }
 import ./rise { high_threshold, low_threshold }
 import ./units
 
-pub const height = 80
-
 pub fn pixels(distance: F64) -> Text { distance.to_fixed(2) }
 
-fn y(fraction: F64) -> Text { pixels(F64(height) * (1.0 - fraction)) }
+fn y(fraction: F64) -> Text { pixels(F64(lane_height) * (1.0 - fraction)) }
 
 fn points(samples: [Sample], axis: Axis) -> Text {
   samples.map(sample => "{pixels(axis.x(sample.time))},{y(sample.fraction)}").join(" ")
@@ -33,18 +32,18 @@ fn voltage_scale(name: Str, color: Rgb, supply: F64, axis: Axis) -> Html {
   }
 
   """
-    {rules}<text x="-104" y="{height / 2 + 4}" font-size="13" font-weight="bold" fill="{css(color)}">{name}</text>
+    {rules}<text x="{name_left}" y="{lane_height / 2 + 4}" font-size="13" font-weight="bold" fill="{css(color)}">{name}</text>
     """
 }
 
 fn waveform(line: Line, color: Rgb, axis: Axis) -> Html {
-  var path = "M0,{height}"
+  var path = "M0,{lane_height}"
   for pulse in line.released.all {
     path.add("\nL{points(sample_pulse(line.rise, pulse), axis)}")
   }
 
   """
-    <path class="curve" d="{path} L{axis.width},{height}" fill="none" stroke="{css(color)}" stroke-width="1.75" stroke-linejoin="round"/>
+    <path class="curve" d="{path} L{axis.width},{lane_height}" fill="none" stroke="{css(color)}" stroke-width="1.75" stroke-linejoin="round"/>
     """
 }
 
@@ -57,7 +56,7 @@ fn undefined_shading(line: Line, axis: Axis) -> Html {
     areas.push("<polygon points=\"{points(outline, axis)}\"/>\n")
   }
 
-  band_height = pixels(F64(height) * (high_threshold - low_threshold))
+  band_height = pixels(F64(lane_height) * (high_threshold - low_threshold))
 
   """
     <rect y="{y(high_threshold)}" width="{axis.width}" height="{band_height}" fill="{css(palette.undefined)}" opacity="0.08"/>

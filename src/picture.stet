@@ -1,9 +1,13 @@
-// Lays out the SVG: a title, and then a panel for each resistance. Distances are in pixels.
+// Draws the SVG: a header, and then a panel for each resistance. Distances are in pixels.
 import markup
 import ./advice { Advice }
 import ./axis { Axis, Step }
 import ./bus { Bus }
 import ./lane { pixels }
+import ./layout {
+  Layout, axis_top, cell_height, cell_top, clock_top, data_top, lane_height, lanes_bottom,
+  left_margin, page_margin,
+}
 import ./palette { css, tint }
 import ./report
 import ./results { Candidate, Results }
@@ -11,25 +15,8 @@ import ./rise { high_threshold }
 import ./timing { Bit, Verdict }
 import ./units
 
-const page_margin = 20
-const left_margin = 124
-const right_margin = 60
 const least_plot_width = 1000
 const least_bit_width = 100
-const header_height = 88
-const notice_left = 200
-
-// A mode adds a line to the header, and one above each panel.
-const line_height = 20
-
-// These go down from the top of a panel.
-const clock_top = 44
-const data_top = clock_top + lane.height + 24
-const lanes_bottom = data_top + lane.height
-const cell_top = lanes_bottom + 8
-const cell_height = 20
-const axis_top = cell_top + cell_height + 6
-const panel_height = axis_top + 40
 
 // A long pattern makes the picture wider, so that its bits stay readable.
 pub fn time_axis(bus: Bus, step: Step?) -> Axis {
@@ -44,25 +31,24 @@ pub fn time_axis(bus: Bus, step: Step?) -> Axis {
 pub fn write<E>(results: Results, axis: Axis, add: fn([u8]) fails E) {
   // The very longest labels can stick out past the margin.
   last_label = axis.labels.last() else panic("there's always a label at 0")
-  width = left_margin + max(axis.width + right_margin, last_label.left + last_label.width)
-  added = if results.advice is none { 0 } else { line_height }
-  height = header_height + added + results.candidates.size * (added + panel_height)
+  width = left_margin + max(axis.width + layout.right_margin, last_label.left + last_label.width)
+  page = if results.advice is none { Layout.plain } else { Layout.with_mode }
+  height = page.page_height(results.candidates.size)
   opening: Html = """
     <svg xmlns="http://www.w3.org/2000/svg" width="{width}" height="{height}" viewBox="0 0 {width} {height}" font-family="DejaVu Sans, Verdana, sans-serif" font-size="11" fill="{css(palette.ink)}">
     <rect width="{width}" height="{height}" fill="{css(palette.paper)}"/>
-    {header(results.bus, results.advice)}{notice(axis)}
+    {header(results.bus, results.advice, page)}{notice(axis)}
 
     """
   add(opening.xml())
   for index, candidate in results.candidates {
-    top = header_height + added + index * (added + panel_height) + added
-    add(panel(results.bus, candidate, axis, top).xml())
+    add(panel(results.bus, candidate, axis, page, index).xml())
   }
 
   add("</svg>\n")
 }
 
-fn header(bus: Bus, advice: Advice?) -> Html {
+fn header(bus: Bus, advice: Advice?, page: Layout) -> Html {
   clock_load = units.show(bus.clock_load, :farad)
   loads = if bus.clock_load == bus.data_load {
     "{clock_load} on each line"
@@ -72,16 +58,12 @@ fn header(bus: Bus, advice: Advice?) -> Html {
 
   supply = units.show(bus.supply, :volt)
   rate = units.show(F64(bus.rate), :hertz)
-  rest: Html = if advice is some(found) {
-    "{mode_line(found)}\n{legend(63 + line_height)}"
-  } else {
-    legend(63)
-  }
+  mode: Html = if advice is some(found) { "{mode_line(found)}\n" } else { "" }
 
   """
-    <text x="{page_margin}" y="30" font-size="18" font-weight="bold">Pull-up rise</text>
-    <text x="{page_margin}" y="50" font-size="13" fill="{css(palette.faint_ink)}">{supply} supply · {loads} · {rate} clock · {bus.setup} ns setup window</text>
-    {rest}
+    <text x="{page_margin}" y="{layout.title_row}" font-size="18" font-weight="bold">Pull-up rise</text>
+    <text x="{page_margin}" y="{layout.bus_row}" font-size="13" fill="{css(palette.faint_ink)}">{supply} supply · {loads} · {rate} clock · {bus.setup} ns setup window</text>
+    {mode}{legend(page.legend_top())}
     """
 }
 
@@ -90,7 +72,7 @@ fn notice(axis: Axis) -> Html {
   words = axis.notice else return ""
 
   """
-    <text class="notice" x="{notice_left}" y="30" font-size="13" font-weight="bold">{words}</text>
+    <text class="notice" x="{layout.notice_left}" y="{layout.title_row}" font-size="13" font-weight="bold">{words}</text>
     """
 }
 
@@ -105,7 +87,7 @@ fn mode_line(advice: Advice) -> Html {
   }
 
   """
-    <text class="mode" x="{page_margin}" y="{50 + line_height}" font-size="13" fill="{css(palette.faint_ink)}">I²C {limits.mode.label} mode · rise ≤ {rise} · clock high ≥ {limits.mode.shortest_high} ns · sink ≤ {sink} · {units.show_percent(limits.tolerance)} tolerance · <tspan font-weight="bold" fill="{css(palette.ink)}">{suggestion}</tspan></text>
+    <text class="mode" x="{page_margin}" y="{layout.mode_row}" font-size="13" fill="{css(palette.faint_ink)}">I²C {limits.mode.label} mode · rise ≤ {rise} · clock high ≥ {limits.mode.shortest_high} ns · sink ≤ {sink} · {units.show_percent(limits.tolerance)} tolerance · <tspan font-weight="bold" fill="{css(palette.ink)}">{suggestion}</tspan></text>
     """
 }
 
@@ -143,13 +125,14 @@ table meaning(verdict: Verdict) -> Str {
   :unclocked => "unclocked: SCL never high"
 }
 
-fn panel(bus: Bus, candidate: Candidate, axis: Axis, top: Int) -> Html {
+fn panel(bus: Bus, candidate: Candidate, axis: Axis, page: Layout, place: Size) -> Html {
   trace = candidate.trace
   bits = List.filled_by(trace.bits.size, index => bit_column(bus, trace.bits[index], index, axis))
 
   """
-    <g class="panel" transform="translate({left_margin} {top})">
-    {heading(bus, candidate, axis)}
+    <g class="panel" transform="translate({left_margin} {page.body_top(place)})">
+    {top_rule(axis, page)}
+    {heading(bus, candidate, page)}
     {bits}
     <g class="clock" transform="translate(0 {clock_top})">
     {lane.draw("SCL", trace.clock, palette.clock, bus.supply, axis)}
@@ -163,35 +146,48 @@ fn panel(bus: Bus, candidate: Candidate, axis: Axis, top: Int) -> Html {
     """
 }
 
-// A result has its own line, since the edges' figures can fill the other.
-fn heading(bus: Bus, candidate: Candidate, axis: Axis) -> Html {
+fn top_rule(axis: Axis, page: Layout) -> Html {
+  // A y that's none is left out, which SVG takes for 0.
+  y: Int? = if page.result_height > 0 { -page.result_height } else { none }
+
+  """
+    <line x1="{layout.name_left}" x2="{axis.width}" y1="{y}" y2="{y}" stroke="{css(tint(palette.faint_ink, 0.3))}"/>
+    """
+}
+
+// The name is on the panel's first row. A result shares that row, and the summary has the next to
+// itself, since the edges' figures can fill it.
+fn heading(bus: Bus, candidate: Candidate, page: Layout) -> Html {
+  first_row = layout.heading_row - page.result_height
+  name = units.show(candidate.trace.resistance, :ohm)
+  result: Html = match candidate.assessment {
+    none => ""
+    some(checked) => """
+      <text class="result" y="{first_row}" font-size="13" font-weight="bold" fill="{css(palette.of_pass(checked.is_ok()))}">{report.result(checked)}</text>
+
+      """
+  }
+
+  """
+    <text x="{layout.name_left}" y="{first_row}" font-size="15" font-weight="bold">{name}</text>
+    {result}{summary(bus, candidate)}
+    """
+}
+
+// Repeats the table's outcome, rise time and slew rate.
+fn summary(bus: Bus, candidate: Candidate) -> Html {
   Candidate { trace, assessment } = candidate
   clock =
     "rise {report.rise_time(trace.clock.rise)}, slew {report.slew_rate(trace.clock.rise, bus)}"
   data = "rise {report.rise_time(trace.data.rise)}, slew {report.slew_rate(trace.data.rise, bus)}"
   edges = if bus.clock_load == bus.data_load { clock } else { "SCL {clock} · SDA {data}" }
-  left = page_margin - left_margin
-  rule = css(tint(palette.faint_ink, 0.3))
-  name = units.show(trace.resistance, :ohm)
-  above: Html = match assessment {
-    none => """
-      <line x1="{left}" x2="{axis.width}" stroke="{rule}"/>
-      <text x="{left}" y="25" font-size="15" font-weight="bold">{name}</text>
-      """
-    some(checked) => """
-      <line x1="{left}" x2="{axis.width}" y1="{-line_height}" y2="{-line_height}" stroke="{rule}"/>
-      <text x="{left}" y="{25 - line_height}" font-size="15" font-weight="bold">{name}</text>
-      <text class="result" y="{25 - line_height}" font-size="13" font-weight="bold" fill="{css(palette.of_pass(checked.is_ok()))}">{report.result(checked)}</text>
-      """
-  }
 
   // Green would make a resistance look fine, though it meets setup and fails a check.
   is_overruled = trace.passes() and assessment is some(checked) and not checked.is_ok()
   color = css(if is_overruled { palette.ink } else { palette.of_pass(trace.passes()) })
 
   """
-    {above}
-    <text y="25" font-size="13"><tspan class="outcome" font-weight="bold" fill="{color}">{report.outcome(trace)}</tspan> · {edges}</text>
+    <text y="{layout.heading_row}" font-size="13"><tspan class="outcome" font-weight="bold" fill="{color}">{report.outcome(trace)}</tspan> · {edges}</text>
     """
 }
 
@@ -221,10 +217,10 @@ fn bit_column(bus: Bus, bit: Bit, index: Size, axis: Axis) -> Html {
 fn setup_window(crossing: Int, setup: Int, axis: Axis) -> Html {
   left = axis.x(max(crossing - setup, 0))  // The picture starts at 0, though the window may not.
   right = axis.x(crossing)
-  top = F64(clock_top) + F64(lane.height) * (1.0 - high_threshold)
+  top = F64(clock_top) + F64(lane_height) * (1.0 - high_threshold)
 
   """
-    <rect class="window" x="{pixels(left)}" y="{data_top - 10}" width="{pixels(right - left)}" height="{lane.height + 16}" opacity="0.6"/>
+    <rect class="window" x="{pixels(left)}" y="{data_top - 10}" width="{pixels(right - left)}" height="{lane_height + 16}" opacity="0.6"/>
     <line x1="{pixels(right)}" x2="{pixels(right)}" y1="{pixels(top)}" y2="{lanes_bottom + 6}" stroke-width="1" stroke-dasharray="2 2"/>
     """
 }
