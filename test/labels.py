@@ -9,6 +9,8 @@ import shutil
 import subprocess
 import sys
 
+import program
+
 # These give the longest labels, the narrowest cells and the most crowded axes.
 COMMANDS = [
     "--supply 3.3 --capacitance 200p --clock 400k --bits 1011_0010 1k 4k7 10k",
@@ -58,11 +60,9 @@ if browser is None:
 with open("page.html", "w", encoding="utf-8") as page:
     page.write("<!doctype html><meta charset='utf-8'><body>")
     for command in COMMANDS:
-        arguments = [os.environ["PROGRAM"], "-o", "bus.svg", *command.split()]
-        done = subprocess.run(arguments, stdout=subprocess.PIPE)
-        assert done.returncode == (3 if "--mode" in command and b"  ok\n" not in done.stdout else 0)
-        with open("bus.svg", encoding="utf-8") as picture:
-            page.write(picture.read())
+        done = program.run(command, exit_codes=[0, 3])
+        assert done.exit_code == (3 if "--mode" in command and "  ok\n" not in done.stdout else 0)
+        page.write(program.read_file())
     page.write(f"<script>{MEASURE}</script>")
 
 # The browser's sandbox can't start in most containers, and it only opens the page above.

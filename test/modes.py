@@ -6,17 +6,16 @@ The model works in decimals to 50 digits, and judges the bits by a timing budget
 import decimal
 import itertools
 import math
-import os
 import random
 import re
-import subprocess
 from decimal import Decimal
 
+import program
 import svg
+from program import says, value
 
 decimal.getcontext().prec = 50
 TO_HIGH, BETWEEN_THRESHOLDS = (Decimal(10) / 3).ln(), (Decimal(7) / 3).ln()
-PREFIXES = {"f": -15, "p": -12, "n": -9, "µ": -6, "m": -3, "": 0, "k": 3, "M": 6, "G": 9}
 DECADE = "1.0 1.1 1.2 1.3 1.5 1.6 1.8 2.0 2.2 2.4 2.7 3.0 3.3 3.6 3.9 4.3 4.7 5.1 5.6 6.2 6.8 7.5 8.2 9.1"
 E24 = [Decimal(digits) * 10**power for power in range(1, 7) for digits in DECADE.split()] + [Decimal(10**7)]
 
@@ -40,16 +39,19 @@ class Run:
         # A window of about a quarter of a period makes the bits fail or pass by a nanosecond.
         self.setup = pick.choice([50, self.quarter(1) + pick.randint(-2, 2), self.quarter(1) + 30])
         self.tolerance = Decimal(pick.choice(["0", "0.1", "1", "5", "20"]))
-        self.options = [
-            "--mode", self.mode, "--clock", self.hertz, "--supply", self.supply, "--bits", self.bits,
-            "--capacitance", f"{self.clock_load}p", "--data-capacitance", f"{self.data_load}p",
-            "--setup", f"{self.setup}n", "--tolerance", self.tolerance,
-        ]
+        self.options = (
+            f"--mode {self.mode} --clock {self.hertz} --supply {self.supply} --bits {self.bits} "
+            f"--capacitance {self.clock_load}p --data-capacitance {self.data_load}p "
+            f"--setup {self.setup}n --tolerance {self.tolerance}"
+        )
         if pick.random() < 0.3:
             self.most_sink = Decimal(pick.choice(["0.5", "3", "6", "1000"]))
-            self.options += ["--sink", f"{self.most_sink}mA"]
+            self.options += f" --sink {self.most_sink}mA"
         elif self.supply <= 2 and self.most_sink == 3:
             self.most_sink = 2
+
+    def command(self, resistances):
+        return " ".join([self.options, *map(str, resistances)])
 
     def quarter(self, count):
         return count * 10**9 // (4 * self.hertz)
@@ -81,15 +83,6 @@ class Run:
         return rise, high, sink, f"fails {failed}" if failed else "ok"
 
 
-def value(text, unit):
-    number, prefix = re.fullmatch(f"([0-9.]+) (.?){unit}", text).groups()
-    return Decimal(number).scaleb(PREFIXES[prefix])
-
-
-def says(text, exact, unit):
-    return abs(value(text, unit) - exact) <= Decimal("0.5001").scaleb(exact.adjusted() - 3)
-
-
 def check_figures(cells, rise, high, sink):
     assert says(cells[0], Decimal(rise) / 10**9, "s") and cells[1] == f"{high} ns"
     assert says(cells[2], Decimal(sink) / 1000, "A")
@@ -104,11 +97,9 @@ def check(run, given):
     shown = given or [suggestion or min(ohms for ohms in E24 if "sink" not in results[ohms])]
     expected = [run.assess(ohms) for ohms in shown]
 
-    command = [os.environ["PROGRAM"], "-o", "bus.svg", *map(str, run.options + given)]
-    done = subprocess.run(command, stdout=subprocess.PIPE, encoding="utf-8")
-    assert done.returncode == (0 if any(result == "ok" for *_, result in expected) else 3)
-    _, table, advice = done.stdout.split("\n\n")
-    _, limits, *rows = [re.split("  +", line.strip()) for line in table.splitlines()]
+    exit_code = 0 if any(result == "ok" for *_, result in expected) else 3
+    _, table, advice = program.run(run.command(given), exit_codes=[exit_code]).stdout.split("\n\n")
+    limits, *rows = program.table_rows(table)
     check_figures(limits[1:], run.longest_rise, run.shortest_high, run.most_sink)
 
     page = svg.read("bus.svg")
@@ -142,7 +133,7 @@ for count in range(300):
         try:
             results, run_count = check(run, given)
         except AssertionError as error:
-            raise AssertionError(" ".join(map(str, run.options + given))) from error
+            raise AssertionError(run.command(given)) from error
         seen |= results
         run_counts.add(run_count)
 

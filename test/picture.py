@@ -4,14 +4,12 @@ import bisect
 import collections
 import itertools
 import math
-import os
-import re
-import subprocess
 
+import program
 import svg
+from program import says
 
 NANOSECONDS = {"ns": 1, "µs": 1e3, "ms": 1e6, "s": 1e9}
-PREFIXES = {"f": 1e-15, "p": 1e-12, "n": 1e-9, "µ": 1e-6, "m": 1e-3, "": 1, "k": 1e3, "M": 1e6, "G": 1e9}
 LANE_HEIGHT = 80
 
 # `setup` is in nanoseconds, and the loads are in picofarads.
@@ -19,26 +17,15 @@ Bus = collections.namedtuple("Bus", "supply bits hertz setup clock_load data_loa
 Row = collections.namedtuple("Row", "resistance line rise slew high_after outcome", defaults=[""])
 
 
-def draw(bus, resistances, options=()):
-    """Returns the picture, and the rows of the table."""
-    command = [
-        os.environ["PROGRAM"], "-o", "bus.svg", "--supply", bus.supply, "--bits", bus.bits,
-        "--clock", bus.hertz, "--setup", f"{bus.setup}n", "--capacitance", f"{bus.clock_load}p",
-        "--data-capacitance", f"{bus.data_load}p", *options, *resistances,
-    ]
-    table = subprocess.run(list(map(str, command)), check=True, stdout=subprocess.PIPE).stdout.decode()
-    lines = [re.split("  +", line.strip()) for line in table.split("\n\n")[0].splitlines()[1:]]
-    return svg.read("bus.svg"), [Row("", *cells) if cells[0] == "data" else Row(*cells) for cells in lines]
-
-
-def is_to_four_digits(shown, exact):
-    return abs(shown - exact) <= 0.5001 * 10 ** (math.floor(math.log10(exact)) - 3)
-
-
-def says(text, exact, unit):
-    """Whether a text such as "4.7 kΩ" gives this value in this unit."""
-    number, prefix = re.fullmatch(f"([0-9.]+) (.?){unit}", text).groups()
-    return is_to_four_digits(float(number) * PREFIXES[prefix], exact)
+def draw(bus, resistances, options=""):
+    """Returns the picture, and the rows of the first table."""
+    printed = program.run(
+        f"--supply {bus.supply} --bits {bus.bits} --clock {bus.hertz} --setup {bus.setup}n "
+        f"--capacitance {bus.clock_load}p --data-capacitance {bus.data_load}p "
+        f"{options} {' '.join(map(str, resistances))}"
+    ).stdout
+    rows = program.table_rows(printed.split("\n\n")[0])
+    return svg.read("bus.svg"), [Row("", *cells) if cells[0] == "data" else Row(*cells) for cells in rows]
 
 
 class TimeScale:
@@ -88,7 +75,7 @@ class VoltageScale:
         volts = self.labels_beside(rules, lane, " V")
         assert volts[0].text == "0 V"
         for label, share in zip(volts[1:], [0.3, 0.7, 1]):
-            assert is_to_four_digits(float(label.text.removesuffix(" V")), share * supply), label.text
+            assert says(label.text, share * supply, "V"), label.text
         for label in volts:
             assert label.style["text-anchor"] == "end" and label.x() < times.left
 
@@ -470,7 +457,7 @@ for hertz, count in itertools.product([1, 7, 999, 100_000, 33_333_333, 250_000_0
 # A mode moves things down the page and adds each result, but the waveforms stay nominal.
 bus = Bus(3.3, "10110010", 400_000, 100, 200, 250)
 results = {100: "fails sink", 1300: "ok", 2200: "fails rise", 10_000: "fails rise, high, bits"}
-page, table = draw(bus, results, ["--mode", "fast", "--tolerance", "5"])
+page, table = draw(bus, results, "--mode fast --tolerance 5")
 check_page(page, len(bus.bits))
 check_header(page, bus)
 check_colors(page)

@@ -3,12 +3,11 @@
 import collections
 import itertools
 import math
-import os
 import random
 import re
-import subprocess
 from fractions import Fraction
 
+import program
 import svg
 
 UNITS = {"s": 10**9, "ms": 10**6, "µs": 10**3, "ns": 1}
@@ -16,13 +15,10 @@ UNITS = {"s": 10**9, "ms": 10**6, "µs": 10**3, "ns": 1}
 
 def run(options):
     """Returns all that a run gives apart from its time axes and their notice, and its standard error."""
-    command = f"-o bus.svg --supply 3.3 --capacitance 200p {options}".split()
-    done = subprocess.run([os.environ["PROGRAM"], *command], capture_output=True)
-    assert done.returncode in (0, 3), done
-    with open("bus.svg", encoding="utf-8") as picture:
-        rest = re.sub('<g class="ticks".*?</g>|<text class="notice".*?</text>', "", picture.read(), flags=re.DOTALL)
+    done = program.run(f"--supply 3.3 --capacitance 200p {options}", exit_codes=[0, 3])
+    rest = re.sub('<g class="ticks".*?</g>|<text class="notice".*?</text>', "", program.read_file(), flags=re.DOTALL)
     assert "ticks every" not in rest
-    return (done.returncode, done.stdout, rest), done.stderr.decode()
+    return (done.exit_code, done.stdout, rest), done.stderr
 
 
 def label(time, step):
@@ -60,22 +56,22 @@ def check_axis(page, ticks, step, bit, duration):
     """Returns the kind of axis that it saw."""
     axis, *marks = [line.box() for line in ticks.all("line")]
     width = round(axis.right - axis.left)
-    tick_step, label_step = model(step, bit, duration, width)
-    times = range(0, duration + 1, tick_step)
+    tick_interval, label_interval = model(step, bit, duration, width)
+    times = range(0, duration + 1, tick_interval)
     labels = ticks.all("text")
-    assert [text.text for text in labels] == [label(time, step) for time in times if time % label_step == 0]
+    assert [text.text for text in labels] == [label(time, step) for time in times if time % label_interval == 0]
 
     boxes = [text.box() for text in labels]
     assert boxes[0].left >= 0 and boxes[-1].right <= page.box().right
     assert all(box.right + 16 <= next_box.left for box, next_box in itertools.pairwise(boxes))
     for time, mark in zip(times, sorted(marks), strict=True):
         assert mark.left == mark.right and abs(mark.left - axis.left - time * width / duration) <= 0.0051
-        assert (mark.top, mark.bottom - mark.top) == (axis.top, 3 if time % label_step else 5)
-        if time % label_step == 0:
-            box = boxes[time // label_step]
+        assert (mark.top, mark.bottom - mark.top) == (axis.top, 3 if time % label_interval else 5)
+        if time % label_interval == 0:
+            box = boxes[time // label_interval]
             assert abs((box.left + box.right) / 2 - mark.left) <= 1.01
-    thinning = "few ticks" if tick_step > step else "few labels" if label_step > step else "all"
-    return thinning, bit % tick_step == 0
+    thinning = "few ticks" if tick_interval > step else "few labels" if label_interval > step else "all"
+    return thinning, bit % tick_interval == 0
 
 
 def check_notice(page, errors, step, duration):
