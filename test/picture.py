@@ -101,14 +101,23 @@ class VoltageScale:
         return round((self.bottom - y) / (self.bottom - self.top), 9)
 
 
-def voltages(is_free_by_quarter, hertz, time_constant):
-    """Returns the share of the supply at each nanosecond."""
-    result, free_for = [], 0
-    for quarter, is_free in enumerate(is_free_by_quarter):
-        while len(result) < (quarter + 1) * 10**9 // (4 * hertz):
-            free_for = free_for + 1 if is_free else 0
-            result.append(1 - math.exp(-(free_for - 1) / time_constant) if is_free else 0)
-    return result + [0]
+class SampledLine:
+    """A line as its share of the supply at each nanosecond."""
+
+    def __init__(self, is_free_by_quarter, hertz, time_constant):
+        self.volts, free_for = [], 0
+        for quarter, is_free in enumerate(is_free_by_quarter):
+            while len(self.volts) < (quarter + 1) * 10**9 // (4 * hertz):
+                free_for = free_for + 1 if is_free else 0
+                self.volts.append(1 - math.exp(-(free_for - 1) / time_constant) if is_free else 0)
+        self.volts.append(0)
+
+    def crossing(self, slot):
+        return next((time for time in slot if self.volts[time] >= 0.7), None)
+
+    def level(self, first, last):
+        window = self.volts[max(first, 0) : last + 1]
+        return "1" if min(window) >= 0.7 else "0" if max(window) <= 0.3 else None
 
 
 def check_curve(corners, volts):
@@ -122,13 +131,11 @@ def check_curve(corners, volts):
             assert abs(first + (last - first) * (time - start) / (end - start) - volts[time]) < 0.0041
 
 
-def check_lane(lane, name, volts, times, scale):
+def check_fast_lane(lane, line, times, scale):
     def samples(shape):
         return [(times.time(x), scale.share(y)) for x, y in shape.points()]
 
-    (title,) = [text.box() for text in lane.all("text") if text.text == name]
-    assert scale.top < title.top and title.bottom < scale.bottom and title.left < times.left
-    curve = samples(lane.one(name="curve"))
+    volts, curve = line.volts, samples(lane.one(name="curve"))
     check_curve(curve, volts)
 
     later = range(1, len(volts))
@@ -165,57 +172,7 @@ def check_cell(column, bit, verdict, slot, times, clock_scale, data_scale):
     assert max(cell.top, data_scale.bottom) < label.box().top and label.box().bottom < cell.bottom
 
 
-def check_window(column, start, crossing, times, clock_scale, data_scale):
-    """A window lies across the data's lane alone, and a line ties its end to the clock's crossing."""
-    window, tie = column.one(name="window").box(), column.one("line").box()
-    assert (times.time(window.left), times.time(window.right)) == (start, crossing)
-    assert clock_scale.bottom < window.top <= data_scale.top
-    assert data_scale.bottom <= window.bottom < column.one("text").box().top
-    assert tie.left == tie.right and times.time(tie.left) == crossing
-    assert clock_scale.share(tie.top) == 0.7 and tie.bottom == window.bottom
-
-
-def check_panel(page, panel, bus, ohms):
-    """Returns each bit's verdict, by the model."""
-    supply, bits, hertz, setup, clock_load, data_load = bus
-    times = TimeScale(page, panel)
-    clock = voltages([0, 0, 1, 1] * len(bits) + [0, 0], hertz, ohms * clock_load / 1000)
-    data = voltages([0] + [int(bit) for bit in bits for _ in range(4)] + [0], hertz, ohms * data_load / 1000)
-    clock_lane, data_lane, ticks = (panel.one(name=name) for name in ["clock", "data", "ticks"])
-    scales = VoltageScale(clock_lane, supply, times), VoltageScale(data_lane, supply, times)
-    check_lane(clock_lane, "SCL", clock, times, scales[0])
-    check_lane(data_lane, "SDA", data, times, scales[1])
-
-    columns = [child for child in panel.children if child.name.startswith("bit ")]
-    assert len(columns) == len(bits)
-    verdicts = []
-    for index, (bit, column) in enumerate(zip(bits, columns)):
-        slot = range(index * 10**9 // hertz, (index + 1) * 10**9 // hertz)
-        crossing = next((t for t in slot if clock[t] >= 0.7), None)
-        if crossing is None:
-            assert column.all(name="window") == column.all("line") == []
-            verdict = "unclocked"
-        else:
-            start = max(crossing - setup, 0)
-            check_window(column, start, crossing, times, *scales)
-            window = data[start : crossing + 1]
-            level = "1" if min(window) >= 0.7 else "0" if max(window) <= 0.3 else None
-            verdict = "violated" if level is None else "met" if level == bit else "misread"
-        check_cell(column, bit, verdict, slot, times, *scales)
-        verdicts.append(verdict)
-
-    for heading in panel.all("text"):
-        check_stacked([heading, clock_lane, data_lane, ticks])
-        for column in columns:
-            check_stacked([heading, column, ticks])
-
-    # A tint is opaque, so it would hide whatever was painted before it.
-    assert panel.children.index(columns[-1]) < min(map(panel.children.index, [clock_lane, data_lane]))
-    assert all(column.children[0] is column.one("rect", name="") for column in columns)
-    return verdicts
-
-
-class SlowLine:
+class PulsedLine:
     """A line as a list of pulses, for clocks that are too slow to follow a nanosecond at a time."""
 
     def __init__(self, is_free_by_quarter, hertz, time_constant):
@@ -234,6 +191,9 @@ class SlowLine:
         spans = [range(start, end) for start, end in self.pulses]
         spans = [span[bisect.bisect(span, False, key=lambda t: is_past(self.share(t))) :] for span in spans]
         return [span for span in spans if span]
+
+    def crossing(self, slot):
+        return next((span.start for span in self.high if span.start in slot), None)
 
     def level(self, first, last):
         if any(first in span and last in span for span in self.high):
@@ -271,35 +231,78 @@ def check_slow_lane(lane, line, times, scale):
         assert {corner for corner in corners if left < corner[0] < right} <= set(outline) <= set(corners)
 
 
-def check_slow_panel(page, panel, bus, ohms):
-    """Like check_panel, where an x is too coarse to tell one nanosecond from the next."""
-    supply, bits, hertz, setup, clock_load, data_load = bus
-    times = TimeScale(page, panel)
-    clock = SlowLine([0, 0, 1, 1] * len(bits), hertz, ohms * clock_load / 1000)
-    data = SlowLine([0] + [int(bit) for bit in bits for _ in range(4)], hertz, ohms * data_load / 1000)
-    lanes = panel.one(name="clock"), panel.one(name="data")
-    scales = [VoltageScale(lane, supply, times) for lane in lanes]
-    for lane, line, scale in zip(lanes, [clock, data], scales):
-        check_slow_lane(lane, line, times, scale)
+def check_fast_window_times(window, tie, start, crossing, times):
+    assert [times.time(x) for x in [window.left, window.right, tie.left]] == [start, crossing, crossing]
 
-    columns = [child for child in panel.children if child.name.startswith("bit ")]
+
+def check_slow_window_times(window, tie, start, crossing, times):
+    assert times.is_at(window.left, start) and times.is_at(tie.left, crossing)
+    assert abs(window.right - times.x(crossing)) <= 0.016  # Its width is rounded as well.
+
+
+# A fast clock's picture is checked to the nanosecond. In a slow one's, an x is too coarse to tell one
+# nanosecond from the next, so it's checked to about 0.01 pixel.
+Method = collections.namedtuple("Method", "model check_lane check_window_times")
+FAST = Method(SampledLine, check_fast_lane, check_fast_window_times)
+SLOW = Method(PulsedLine, check_slow_lane, check_slow_window_times)
+
+
+def check_lane_name(lane, name, times, scale):
+    (title,) = [text.box() for text in lane.all("text") if text.text == name]
+    assert scale.top < title.top and title.bottom < scale.bottom and title.left < times.left
+
+
+def check_window_place(column, window, tie, clock_scale, data_scale):
+    """A window lies across the data's lane alone, and a line ties its end to the clock's crossing."""
+    assert clock_scale.bottom < window.top <= data_scale.top
+    assert data_scale.bottom <= window.bottom < column.one("text").box().top
+    assert tie.left == tie.right and clock_scale.share(tie.top) == 0.7 and tie.bottom == window.bottom
+
+
+def check_columns(columns, bus, clock, data, times, scales, method):
+    """Returns each bit's verdict, by the models of the two lines."""
     verdicts = []
-    for index, (bit, column) in enumerate(zip(bits, columns, strict=True)):
-        slot = range(index * 10**9 // hertz, (index + 1) * 10**9 // hertz)
-        crossing = next((span.start for span in clock.high if span.start in slot), None)
+    for index, (bit, column) in enumerate(zip(bus.bits, columns, strict=True)):
+        slot = range(index * 10**9 // bus.hertz, (index + 1) * 10**9 // bus.hertz)
+        crossing = clock.crossing(slot)
         if crossing is None:
             assert column.all(name="window") == column.all("line") == []
             verdict = "unclocked"
         else:
-            window = column.one(name="window").box()
-            assert times.is_at(window.left, max(crossing - setup, 0))
-            assert abs(window.right - times.x(crossing)) <= 0.016  # Its width is rounded as well.
-            assert times.is_at(column.one("line").box().left, crossing)
-            level = data.level(crossing - setup, crossing)
+            window, tie = column.one(name="window").box(), column.one("line").box()
+            check_window_place(column, window, tie, *scales)
+            method.check_window_times(window, tie, max(crossing - bus.setup, 0), crossing, times)
+            level = data.level(crossing - bus.setup, crossing)
             verdict = "violated" if level is None else "met" if level == bit else "misread"
         check_cell(column, bit, verdict, slot, times, *scales)
         verdicts.append(verdict)
     return verdicts
+
+
+def check_panel(page, panel, bus, ohms, method):
+    """Returns each bit's verdict, by the model."""
+    clock_quarters = [0, 0, 1, 1] * len(bus.bits) + [0, 0]
+    data_quarters = [0] + [int(bit) for bit in bus.bits for _ in range(4)] + [0]
+    clock = method.model(clock_quarters, bus.hertz, ohms * bus.clock_load / 1000)
+    data = method.model(data_quarters, bus.hertz, ohms * bus.data_load / 1000)
+
+    times = TimeScale(page, panel)
+    *lanes, ticks = (panel.one(name=name) for name in ["clock", "data", "ticks"])
+    scales = [VoltageScale(lane, bus.supply, times) for lane in lanes]
+    for lane, name, line, scale in zip(lanes, ["SCL", "SDA"], [clock, data], scales):
+        check_lane_name(lane, name, times, scale)
+        method.check_lane(lane, line, times, scale)
+
+    columns = [child for child in panel.children if child.name.startswith("bit ")]
+    for heading in panel.all("text"):
+        check_stacked([heading, *lanes, ticks])
+        for column in columns:
+            check_stacked([heading, column, ticks])
+
+    # A tint is opaque, so it would hide whatever was painted before it.
+    assert panel.children.index(columns[-1]) < min(map(panel.children.index, lanes))
+    assert all(column.children[0] is column.one("rect", name="") for column in columns)
+    return check_columns(columns, bus, clock, data, times, scales, method)
 
 
 def check_stacked(parts):
@@ -337,7 +340,7 @@ def check_rows(rows, bus, ohms, verdicts):
         assert row.high_after == f"{math.ceil(time_constant * math.log(10 / 3))} ns"
 
 
-def check_heading(panel, rows, result=None):
+def check_heading(panel, rows, result):
     """A heading repeats the tables' words and figures, each for the right line."""
     edges = [f"rise {row.rise}, slew {row.slew}" for row in rows]
     if len(rows) == 2:
@@ -358,6 +361,8 @@ def check_heading(panel, rows, result=None):
 
 
 def check_header(page, bus):
+    """The header's rows go down the page to the legend, and the second describes the bus."""
+    check_stacked([*page.all("text"), page.all("g", name="")[0]])
     supply, loads, rate, setup = page.all("text")[1].text.split(" · ")
     assert says(supply, bus.supply, "V supply") and says(rate, bus.hertz, "Hz clock")
     assert setup == f"{bus.setup} ns setup window"
@@ -408,9 +413,9 @@ def check_colors(page):
                     assert dot.number("r") >= 2 and dot.opacity == 1
 
 
-def check_bus(bus, resistances, check_panel=check_panel):
-    """Returns the verdicts that it saw."""
-    page, table = draw(bus, resistances)
+def check_bus(bus, resistances, method=FAST, options="", results=None):
+    """Returns the verdicts that it saw. If the options have a mode, `results` has each resistance's."""
+    page, table = draw(bus, resistances, options)
     check_page(page, len(bus.bits))
     check_header(page, bus)
     check_colors(page)
@@ -420,9 +425,9 @@ def check_bus(bus, resistances, check_panel=check_panel):
     assert len(panels) == len(resistances) and len(table) == rows_each * len(resistances)
     for index, (ohms, panel) in enumerate(zip(resistances, panels)):
         rows = table[index * rows_each : (index + 1) * rows_each]
-        verdicts = check_panel(page, panel, bus, ohms)
+        verdicts = check_panel(page, panel, bus, ohms, method)
         check_rows(rows, bus, ohms, verdicts)
-        check_heading(panel, rows)
+        check_heading(panel, rows, results[ohms] if results else None)
         seen.update(verdicts)
     return seen
 
@@ -445,7 +450,7 @@ assert check_bus(Bus(3.3, "1011001", 230_000_000, 1, 10, 30), [100]) == {"met", 
 for hertz, setup in [(400_000, 100), (100_000, 250), (9_999, 30_000), (7, 250), (1, 10**9)]:
     resistances = [round(share * 10**9 / hertz) for share in [0.001, 0.03, 0.1, 0.2, 0.9]]
     buses = [Bus(3.3, "10111001", hertz, setup, 500, data_load) for data_load in [70, 500, 15_000]]
-    seen = set().union(*(check_bus(bus, resistances, check_slow_panel) for bus in buses))
+    seen = set().union(*(check_bus(bus, resistances, SLOW) for bus in buses))
     assert seen >= {"met", "violated", "unclocked"} and ("misread" in seen or hertz == 1), (hertz, seen)
 
 for hertz, count in itertools.product([1, 7, 999, 100_000, 33_333_333, 250_000_000], [1, 9, 11, 1000]):
@@ -457,12 +462,4 @@ for hertz, count in itertools.product([1, 7, 999, 100_000, 33_333_333, 250_000_0
 # A mode moves things down the page and adds each result, but the waveforms stay nominal.
 bus = Bus(3.3, "10110010", 400_000, 100, 200, 250)
 results = {100: "fails sink", 1300: "ok", 2200: "fails rise", 10_000: "fails rise, high, bits"}
-page, table = draw(bus, results, "--mode fast --tolerance 5")
-check_page(page, len(bus.bits))
-check_header(page, bus)
-check_colors(page)
-check_stacked([*page.all("text"), page.all("g", name="")[0]])
-for index, (panel, (ohms, result)) in enumerate(zip(page.all(name="panel"), results.items(), strict=True)):
-    rows = table[2 * index : 2 * index + 2]
-    check_rows(rows, bus, ohms, check_slow_panel(page, panel, bus, ohms))
-    check_heading(panel, rows, result)
+check_bus(bus, list(results), SLOW, "--mode fast --tolerance 5", results)
