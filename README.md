@@ -212,7 +212,7 @@ These are only tested:
   Also that the notice appears once in the picture and once on standard error. test/ticks.py compares
   these with a model of its own, and checks that the tables, the exit code and the rest of the picture
   are the same as without `--tick`.
-- That no text overlaps or is cut off in a real font. test/labels.py has Chromium lay out a few
+- That no text overlaps or is cut off in a real font. test/text_overlap.py has Chromium lay out a few
   crowded pictures, and is skipped if there's no Chromium. The scripts need python3.
 
 The range of each input is checked as it's read. Arithmetic and indexes that aren't proved safe are

@@ -73,11 +73,11 @@ shown = subprocess.run(
 pictures = json.loads(html.unescape(re.search("<body>(.*)</body>", shown.stdout.decode(), re.DOTALL)[1]))
 
 assert len(pictures) == len(COMMANDS)
-for command, (paper, labels) in zip(COMMANDS, pictures):
-    assert len(labels) > 30
-    for text, (left, top, right, bottom) in labels:
+for command, (paper, texts) in zip(COMMANDS, pictures):
+    assert len(texts) > 30
+    for text, (left, top, right, bottom) in texts:
         is_on_page = paper[0] <= left < right <= paper[2] and paper[1] <= top < bottom <= paper[3]
         assert is_on_page, f"{text!r} is cut off, with {command}"
-    for (text, a), (other, b) in itertools.combinations(labels, 2):
+    for (text, a), (other, b) in itertools.combinations(texts, 2):
         are_apart = a[2] <= b[0] or b[2] <= a[0] or a[3] <= b[1] or b[3] <= a[1]
         assert are_apart, f"{text!r} overlaps {other!r}, with {command}"

@@ -1,5 +1,6 @@
 #!/bin/sh
-# Runs the built program, $PROGRAM, in an empty folder.
+# A quick check that the built program saves a picture and prints its table and its help, and that it
+# copes with a full device and a pipe. Unlike outputs.py, it needs only a shell.
 set -e
 
 "$PROGRAM" --supply 3.3 --capacitance 200p --clock 400k --bits 1011 -o bus.svg 4k7 > out
