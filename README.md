@@ -1,92 +1,34 @@
 # pullup
 
-Shows whether the clock and data edges of a two-wire open-drain bus rise fast enough. For each
-candidate pull-up, it draws both waveforms in an SVG, and prints the rise time and the slew rate. Given an
-I²C mode, it also checks each pull-up against that mode's limits, and suggests one.
+pullup helps a hardware designer choose the pull-up resistors for a two-wire open-drain bus, such as
+I²C. You describe the bus, and it works out whether the clock and data edges rise fast enough. It
+suggests a standard value or compares your own, and draws the waveforms as an SVG.
 
-Build it with `stet build`, which writes tmp/main.
+## Getting a suggested value
+Build the program with `stet build`, which writes tmp/main. Then give it the supply voltage, the load
+on each line, the clock rate, some bits to send, a file for the picture and an I²C mode:
 
-    $ tmp/main --supply 3.3 --capacitance 200p --clock 400k --bits 1011_0010 -o bus.svg 1k 4k7 10k
-    Pull-up  Line  Rise 30-70%    Slew rate  High after  Bits
-       1 kΩ  both     169.5 ns   7.789 V/µs      241 ns  setup met
-     4.7 kΩ  both     796.5 ns   1.657 V/µs     1132 ns  setup met
-      10 kΩ  both     1.695 µs  0.7789 V/µs     2408 ns  8 unclocked
+    $ tmp/main --supply 3.3 --capacitance 200p --clock 400k --bits 1011_0010 -o bus.svg --mode fast
+    Pull-up  Line  Rise 30-70%   Slew rate  High after  Bits
+     1.3 kΩ  both     220.3 ns  5.992 V/µs      314 ns  setup met
 
-Here the data line has more load than the clock, so it falls behind:
+    Pull-up      Rise  Clock high      Sink  Result
+      limit    300 ns      600 ns      3 mA
+     1.3 kΩ  220.3 ns      936 ns  2.231 mA  ok
 
-    $ tmp/main --supply 3.3 --capacitance 100p --data-capacitance 400p --clock 400k --bits 1011_0010 -o bus.svg 1k 2k2
-    Pull-up  Line   Rise 30-70%   Slew rate  High after  Bits
-       1 kΩ  clock     84.73 ns  15.58 V/µs      121 ns  setup met
-             data      338.9 ns  3.895 V/µs      482 ns
-     2.2 kΩ  clock     186.4 ns  7.081 V/µs      265 ns  3 violated
-             data      745.6 ns   1.77 V/µs     1060 ns
+    E24 values that fit: 1 kΩ to 1.6 kΩ
+    Suggested: 1.3 kΩ
 
-## Options
-A value may have a prefix and a unit, as in `4700`, `4.7k`, `4k7` or `200pF`.
+The last line is the answer. The first table says how the lines rise with that value, and the second
+compares it with the mode's limits. Open bus.svg in a browser to see the waveforms.
 
-| Option | Meaning |
-|-|-|
-| `RESISTANCE...` | The pull-ups to compare, from 1 Ω to 1 GΩ. Optional with `--mode` |
-| `--supply` | The supply voltage, from 1 mV to 1 kV |
-| `--capacitance` | The load on each line, from 1 fF to 1 µF |
-| `--clock` | The clock rate, in whole hertz up to 250 MHz |
-| `--bits` | The pattern of zeros and ones. Underscores are ignored, and so are spaces if it's in quotes |
-| `-o`, `--out` | The SVG file to write or replace |
-| `--data-capacitance` | Optional. A different load for the data line |
-| `--setup` | Optional. The setup window, in whole nanoseconds up to 1 s, as in `250n`. The default is I²C's: 250 ns up to 100 kHz, 100 ns up to 400 kHz, 50 ns up to 1 MHz, and 10 ns above that |
-| `--mode` | Optional. The I²C mode to check against: `standard`, `fast` or `fast-plus` |
-| `--sink` | Optional, and only with `--mode`. Replaces the mode's sink limit, from 0.5 mA to 1 A, as in `6m` |
-| `--tolerance` | Optional, and only with `--mode`. The resistor's tolerance, from 0 (the default) to 20 percent, as in `5` or `0.1%` |
-| `--tick` | Optional. The time from one tick of the time axis to the next, in whole nanoseconds from 1 ns to 1 s, as in `2.5u`, `2u5` or `1250ns`. The default is a round step that suits the picture |
+The values that fit are all the E24 values from 10 Ω to 10 MΩ that are ok, listed in runs of neighbors.
+The suggestion is the middle one by count, or the larger of two middles. Add `--tolerance 5` to allow
+for 5% resistors.
 
-A pattern with a space and no quotes would lose its second half to the resistances. So if the argument
-straight after the pattern has nothing but zeros, ones and underscores, it's a wrong argument. That
-includes `--bits 1011 1000`, so write `1k` there. Anywhere else, `1000` is a resistance.
+## Comparing your own values
+List the resistances that you have in mind, and each gets its own rows and its own panel in the picture:
 
-If the picture goes to standard output's own pipe or file, as with `-o /dev/stdout`, all that it prints
-goes to standard error instead.
-
-It exits with 1 if it can't write, and with 2 for a wrong argument. With `--mode`, it exits with 3 if
-none of the resistances in its table is ok, after writing everything. Otherwise it exits with 0, even
-if bits are bad.
-
-## Reading the results
-A line is high at 70% of supply or more, and low at 30% or less. The slew rate is the mean slope
-between the two, and "High after" is the time from a line's release until it's high.
-
-In the picture, amber shades each rise while its level is undefined. Dots mark the crossings, and
-show their times when you hover over them. A bar across the data line is a bit's setup window, which
-ends where the clock gets high. Each bit has one of four verdicts:
-
-| Verdict | Meaning |
-|-|-|
-| met | The data is at the level that was sent for the whole window |
-| violated | The data is neither high for the whole window nor low for the whole of it |
-| misread | The data is steady for the whole window, but at the wrong level |
-| unclocked | The clock is pulled down again before it gets high |
-
-"Setup met" judges only that. To find out whether a pull-up is too slow for I²C, or too strong for its
-driver, give a mode. NOTES.md has the rest of the model.
-
-## Choosing the time axis's step
-With `--tick`, each axis has a labelled tick at 0 and at every multiple of the step, up to and including
-its end, if there's room. So at 400 kHz, `--tick 2.5u` puts one at the start of each bit. The labels use
-the largest of s, ms, µs and ns in which the step needs at most one decimal place: `2.5u` gives 0,
-2.5 µs, 5.0 µs, and `1250n` on four bits gives 0, 1250 ns, 2500 ns.
-
-Labels are always at least 16 pixels apart, and a fine step doesn't make the picture wider. If the step
-is too fine for them, only some ticks are labelled, and the ticks between are shorter. The labels are
-then as close as that room and these rules allow:
-- If a bit lasts exactly a whole number of the ticks that are drawn, the time between labels divides a
-  bit exactly, or is a whole number of bits. So eight bits at 400 kHz with `--tick 625n` are labelled
-  0, 2500 ns, 5000 ns.
-- Otherwise, every 2nd, 5th, 10th or so on is labelled. There `--tick 300n` gives 0, 1.5 µs, 3.0 µs.
-
-If the ticks themselves would be under 2 pixels apart, only every 2nd, 5th, 10th or so on is drawn,
-whichever is the first to leave 2 pixels. A division is then longer than your step, so the top of the
-picture and standard error both say how long, written as the labels are: `ticks every 0.2 µs`.
-
-## Checking against I²C's limits
     $ tmp/main --supply 3.3 --capacitance 200p --clock 400k --bits 1011_0010 -o bus.svg --mode fast 1k 4k7
     Pull-up  Line  Rise 30-70%   Slew rate  High after  Bits
        1 kΩ  both     169.5 ns  7.789 V/µs      241 ns  setup met
@@ -100,15 +42,47 @@ picture and standard error both say how long, written as the labels are: `ticks 
     E24 values that fit: 1 kΩ to 1.6 kΩ
     Suggested: 1.3 kΩ
 
+Without a mode, it prints just the first table. Here the data line has more load than the clock, so it
+falls behind:
+
+    $ tmp/main --supply 3.3 --capacitance 100p --data-capacitance 400p --clock 400k --bits 1011_0010 -o bus.svg 1k 2k2
+    Pull-up  Line   Rise 30-70%   Slew rate  High after  Bits
+       1 kΩ  clock     84.73 ns  15.58 V/µs      121 ns  setup met
+             data      338.9 ns  3.895 V/µs      482 ns
+     2.2 kΩ  clock     186.4 ns  7.081 V/µs      265 ns  3 violated
+             data      745.6 ns   1.77 V/µs     1060 ns
+
+## Reading the results
+### The first table and the picture
+A line is high at 70% of supply or more, and low at 30% or less. The slew rate is the mean slope
+between the two, and "High after" is the time from a line's release until it's high. The first table
+and the waveforms are always for the nominal resistance.
+
+In the picture, amber shades each rise while its level is undefined. Dots mark the crossings, and
+show their times when you hover over them. A bar across the data line is a bit's setup window, which
+ends where the clock gets high. Each bit has one of four verdicts:
+
+| Verdict | Meaning |
+|-|-|
+| met | The data is at the level that was sent for the whole window |
+| violated | The data is neither high for the whole window nor low for the whole of it |
+| misread | The data is steady for the whole window, but at the wrong level |
+| unclocked | The clock is pulled down again before it gets high |
+
+"Setup met" means only that every bit is met. To find out whether a pull-up is too slow for I²C, or too
+strong for its driver, give a mode.
+
+### A mode's checks
+Each mode has these limits. At a supply of 2 V or less, 3 mA becomes 2 mA.
+
 | Mode | Clock up to | Rise at most | Clock high at least | Sink at most |
 |-|-|-|-|-|
 | `standard` | 100 kHz | 1000 ns | 4000 ns | 3 mA |
 | `fast` | 400 kHz | 300 ns | 600 ns | 3 mA |
 | `fast-plus` | 1 MHz | 120 ns | 260 ns | 20 mA |
 
-At a supply of 2 V or less, 3 mA becomes 2 mA. A clock that's too fast for the mode is a wrong
-argument. A resistance is ok if it passes these four checks. I²C's other limits, such as the clock's
-low time, aren't checked.
+A resistance is ok if it passes the four checks below. A figure at its limit passes, and so does a
+current within a billionth of it. I²C's other limits, such as the clock's low time, aren't checked.
 
 | Check | What it looks at | Where in the tolerance |
 |-|-|-|
@@ -117,22 +91,79 @@ low time, aren't checked.
 | sink | (supply − low) / R, where low is the lesser of 0.4 V and 20% of supply | The bottom |
 | bits | Whether every bit is met. If the pattern has no 1, the pattern `1` has to be met too | The nominal value and both ends |
 
+The picture names the mode, its limits, the tolerance and the suggestion at the top, and each panel's
+heading has its result.
+
+## Options
+A value may have a prefix and a unit, as in `4700`, `4.7k`, `4k7` or `200pF`.
+
+| Option | Meaning |
+|-|-|
+| `RESISTANCE...` | The pull-ups to compare, from 1 Ω to 1 GΩ. Optional with `--mode` |
+| `--supply` | The supply voltage, from 1 mV to 1 kV |
+| `--capacitance` | The load on each line, from 1 fF to 1 µF |
+| `--clock` | The clock rate, in whole hertz up to 250 MHz |
+| `--bits` | The pattern of zeros and ones. Underscores are ignored, and so are spaces if it's in quotes |
+| `-o`, `--out` | The SVG file to write or replace |
+| `--data-capacitance` | Optional. A different load for the data line |
+| `--setup` | Optional. The setup window, in whole nanoseconds up to 1 s, as in `250n`. The default is I²C's: 250 ns up to 100 kHz, 100 ns up to 400 kHz, 50 ns up to 1 MHz, and 10 ns above that, whatever the mode |
+| `--mode` | Optional. The I²C mode to check against: `standard`, `fast` or `fast-plus` |
+| `--sink` | Optional, and only with `--mode`. Replaces the mode's sink limit, from 0.5 mA to 1 A, as in `6m` |
+| `--tolerance` | Optional, and only with `--mode`. The resistor's tolerance, from 0 (the default) to 20 percent, as in `5` or `0.1%` |
+| `--tick` | Optional. The time from one tick of the time axis to the next, in whole nanoseconds from 1 ns to 1 s, as in `2.5u`, `2u5` or `1250ns`. The default is a round step that suits the picture |
+
+The exit code says how the run went:
+
+| Code | Meaning |
+|-|-|
+| 0 | It wrote everything. Without `--mode`, the code is 0 even if bits are bad |
+| 1 | It couldn't write the picture or the tables |
+| 2 | An argument is wrong. That includes a clock that's too fast for the mode |
+| 3 | It wrote everything, but with `--mode`, none of the resistances in its table is ok |
+
+### Choosing the time axis's step
+With `--tick`, each axis has a labelled tick at 0 and at every multiple of the step, up to and including
+its end, if there's room. So at 400 kHz, `--tick 2.5u` puts one at the start of each bit. The labels use
+the largest of s, ms, µs and ns in which the step needs at most one decimal place: `2.5u` gives 0,
+2.5 µs, 5.0 µs, and `1250n` on four bits gives 0, 1250 ns, 2500 ns.
+
+## Corner cases
+NOTES.md has the rest of the model, and the smaller rules.
+
+### No value fits
+If you give no resistances and no E24 value fits, the program shows the smallest of those values that
+passes sink, so that you can see what stands in the way.
+
+### A pattern of zeros
 Zeros never make the data line rise, so by themselves they'd pass a pull-up that fails on the first 1
-of real data. That's why a 1 is always checked. The first table and the waveforms still show the
-pattern that you gave, so "setup met" there can go with "fails bits".
+of real data. So if the pattern has no 1, a mode checks the pattern `1` as well. The first table and the
+waveforms still show the pattern that you gave, so "setup met" there can go with "fails bits".
 
 That check uses the pattern `1` alone. Where a quarter of a period isn't a whole number of nanoseconds,
 a later 1 can have 1 ns less. So with `--supply 3.3 --capacitance 100p --clock 375k --setup 667n --mode
 fast`, 1 kΩ is ok for `--bits 000` and fails bits for `--bits 001`.
 
-A figure at its limit passes, and so does a current within a billionth of it. The first table and the
-waveforms are for the nominal values. The picture names the mode, its limits, the tolerance and the
-suggestion at the top, and each panel's heading has its result.
+### A pattern with a space
+A pattern with a space and no quotes would lose its second half to the resistances. So if the argument
+straight after the pattern has nothing but zeros, ones and underscores, it's a wrong argument. That
+includes `--bits 1011 1000`, so write `1k` there. Anywhere else, `1000` is a resistance.
 
-The values that fit are all the E24 values from 10 Ω to 10 MΩ that are ok, in runs of neighbors. The
-suggestion is the middle one by count, or the larger of two middles. If you give no resistances, it
-shows the suggestion. If nothing fits either, it shows the smallest of those E24 values that passes
-sink, so that you can see what stands in the way.
+### Sending the picture to standard output
+If the picture goes to standard output's own pipe or file, as with `-o /dev/stdout`, all that the
+program prints goes to standard error instead.
+
+### A step that's too fine
+Labels are always at least 16 pixels apart, and a fine step doesn't make the picture wider. If the step
+is too fine for them, only some ticks are labelled, and the ticks between are shorter. The labels keep
+the step's unit and decimal place, and are as close as that room and these rules allow:
+- If a bit lasts exactly a whole number of the ticks that are drawn, the time between labels divides a
+  bit exactly, or is a whole number of bits. So eight bits at 400 kHz with `--tick 625n` are labelled
+  0, 2500 ns, 5000 ns.
+- Otherwise, every 2nd, 5th, 10th or so on is labelled. There `--tick 300n` gives 0, 1.5 µs, 3.0 µs.
+
+If the ticks themselves would be under 2 pixels apart, only every 2nd, 5th, 10th or so on is drawn,
+whichever is the first to leave 2 pixels. A division is then longer than your step, so the top of the
+picture and standard error both say how long, written as the labels are: `ticks every 0.2 µs`.
 
 ## What's proved, and what's tested
 The proofs cover the working out. They start once the options have been read, and stop before the
