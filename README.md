@@ -127,6 +127,88 @@ its end, if there's room. So at 400 kHz, `--tick 2.5u` puts one at the start of 
 the largest of s, ms, µs and ns in which the step needs at most one decimal place: `2.5u` gives 0,
 2.5 µs, 5.0 µs, and `1250n` on four bits gives 0, 1250 ns, 2500 ns.
 
+## What's proved, and what's tested
+In short, the working out is proved: when each line is high or low, each bit's verdict, the four checks
+and which values fit. Reading the options, drawing the picture and wording the tables are only tested.
+
+A proof holds for every bus and resistance, in any run that doesn't panic. The range of each input is
+checked as it's read, and arithmetic and indexes that aren't proved safe are checked at run time.
+
+### The lines and the bits
+These are proved:
+- **The pattern.** The clock is released for just the second half of each bit. For each 1, the data is
+  released for one period, starting a quarter of the way into that bit.
+- **The levels.** Each line charges its own load through the given resistance. It stops being low at the
+  first whole nanosecond past RC × ln(10/7). It's high from the first that reaches RC × ln(10/3), until
+  it's pulled down. Both logarithms are taken to 14 places.
+- **The verdicts.** A bit's crossing is the first nanosecond of that bit at which the clock is high, and
+  the bit is unclocked exactly when there's none. A bit with a crossing is violated exactly when its
+  data is neither high for the whole setup window nor low for the whole of it. It's met exactly when
+  its data is at the level that was sent for the whole window.
+- **Meeting setup.** A resistance meets setup exactly when all its bits are met. That's exactly when each
+  clock pulse gets high before it ends, and each change of the data is over at least a setup time
+  before its bit's crossing.
+
+The slew rate is only tested. So is the fact that the curve 1 − e^(−t/RC) crosses 30% and 70% at those
+times.
+
+### A mode's checks and the suggestion
+These are proved:
+- **The figures.** Rise, high and sink are as the table of checks defines them, the rise to 12 digits.
+- **The results.** Each of those checks fails exactly when its figure is past its limit. The bits check
+  fails exactly when a bit isn't met, in the pattern or, if that has no 1, in the pattern `1`. A
+  resistance is ok exactly when none of the four fails.
+- **Time for a 1.** Whatever the pattern, an ok resistance has time for a 1, at the nominal value and
+  both ends. That is, the data's "High after" plus the setup window is at most the clock's plus a
+  quarter of a period, rounded up to a nanosecond.
+- **The whole tolerance.** If a resistance is ok, no resistor within its tolerance draws more than the
+  sink limit or makes either line rise too slowly, to within a hundred-millionth of the limit. That
+  isn't proved for the high time. Nor does it hold for the bits, which aren't checked between the
+  nominal value and an end, and can miss setup there by a nanosecond.
+- **The values that fit.** A value in the program's E24 list fits exactly when it would be ok if it were
+  given, and no other value fits.
+- **The suggestion.** There's one exactly when some value fits, and it's one of those. If no resistance
+  was given, it's the one that's checked.
+
+It's only tested that the E24 list is right and that the suggestion is the middle value. So are how the
+runs are listed, the order of the failed checks, and which value is shown when nothing fits.
+
+### The time axis
+These are proved of the axis as it's laid out, before it's drawn:
+- **The labels.** There's at least one, and each gives its tick's time exactly. They're at least 16 pixels
+  apart, at 7 pixels a character. The program checks that gap for each spacing that it tries.
+- **The ticks.** They're evenly spaced from 0, as far as the axis's end. With a chosen step, they're a
+  whole number of steps apart, and one step apart unless that would be under 2 pixels.
+- **The notice.** With a chosen step, the axis has a "ticks every" notice exactly when its ticks aren't
+  one step apart, and the notice gives the time between them exactly.
+- **Keeping in step with the bits.** With a chosen step, if the bit length that the axis is given is a
+  whole number of ticks, the labels are evenly spaced, by a time that divides a bit or is a whole
+  number of bits.
+
+It's only tested that each panel's axis uses your step and the true length of a bit, and that each label
+sits under its tick in the right unit. The same goes for thinning out no more labels or ticks than the
+rules ask, and for the notice appearing once in the picture and once on standard error.
+
+### The whole run
+These are proved:
+- **One set of results.** The code that draws the picture and the code that writes the tables are given
+  the same results, one for each resistance in the order given. `--tick` changes none of their figures,
+  verdicts or suggestions.
+- **The order.** The tables are printed only once the picture is saved.
+- **The exit code.** A run that exits with 0 or 3 has saved the picture and printed the tables, unless it
+  only printed the help. Of those two codes, it's 3 exactly when there's a mode and no resistance is ok.
+
+These are only tested:
+- **The options.** That covers reading them, refusing a split pattern, giving each line its load, and the
+  defaults, including each mode's sink limit and fastest clock.
+- **The tables.** That covers their rows, numbers and words, and that each panel's heading repeats them.
+- **The picture.** Its panels, lanes, curves, shading, marks, cells and windows are where they belong, in
+  the legend's colors, and each curve stays close to the true one. Its time and voltage labels are
+  right, and no text overlaps or is cut off.
+- **The table's stream.** The table stays out of the picture, unless you send standard output and
+  standard error there too, as with `-o /dev/stdout 2>&1`.
+- **Success.** A run in which nothing goes wrong exits with 0 or 3, and not with some other code.
+
 ## Corner cases
 NOTES.md has the rest of the model, and the smaller rules.
 
@@ -165,86 +247,23 @@ If the ticks themselves would be under 2 pixels apart, only every 2nd, 5th, 10th
 whichever is the first to leave 2 pixels. A division is then longer than your step, so the top of the
 picture and standard error both say how long, written as the labels are: `ticks every 0.2 µs`.
 
-## What's proved, and what's tested
-The proofs cover the working out. They start once the options have been read, and stop before the
-results are drawn or put into words. Within those bounds, these rules are proved for every bus and
-resistance, in any run that doesn't panic.
+## Working on the program
+Run `stet prove --thorough` for the proofs, and `stet test --thorough --scripts` for the tests. The scripts
+need python3.
 
-The lines and the bits:
-- The clock is released for just the second half of each bit. For each 1, the data is released for
-  one period, starting a quarter of the way into that bit.
-- Each line charges its own load through the given resistance. It stops being low at the first whole
-  nanosecond past RC × ln(10/7). It's high from the first that reaches RC × ln(10/3), until it's
-  pulled down. Both logarithms are taken to 14 places.
-- A bit's crossing is the first nanosecond of that bit at which the clock is high. The bit is
-  unclocked exactly when there's none.
-- A bit is violated exactly when it has a crossing, and its data is neither high for the whole setup
-  window nor low for the whole of it.
-- A bit is met exactly when it has a crossing, and its data is at the level that was sent for the
-  whole window. A resistance meets setup exactly when all its bits are met.
-- Put another way, a resistance meets setup exactly when each clock pulse gets high before it ends,
-  and each change of the data is over at least a setup time before its bit's crossing.
+Start reading at src/main.stet. It reads the options, has src/results.stet work everything out, and
+passes the results to src/picture.stet and src/report.stet. Each file begins by saying what it's for.
 
-With `--mode`:
-- The rise, high and sink figures are as the table of checks defines them, the rise to 12 digits.
-- Each of those checks fails exactly when its figure is past its limit, and the bits check exactly when
-  a bit isn't met, in the pattern or, if that has no 1, in the pattern `1`. A resistance is ok exactly
-  when none of the four fails.
-- Whatever the pattern, an ok resistance has time for a 1, at the nominal value and both ends. That is,
-  the data's "High after" plus the setup window is at most the clock's plus a quarter of a period,
-  rounded up to a nanosecond.
-- If a resistance is ok, no resistor within its tolerance draws more than the sink limit or makes
-  either line rise too slowly, to within a hundred-millionth of the limit. That isn't proved for the
-  high time. Nor does it hold for the bits, where a value between the nominal one and an end can
-  miss setup by a nanosecond.
-- A value in the program's E24 list fits exactly when it would be ok if it were given, and no other
-  value fits.
-- There's a suggestion exactly when some value fits, and it's one of those. If no resistance was
-  given, it's the one that's checked.
+A module's own tests are beside it. Those in src/main.tests and src/command/ run the whole command on a
+simulated machine, and the scripts in test/ run the built program:
 
-The time axis, as it's laid out before it's drawn:
-- It has at least one label, and each label gives its tick's time exactly.
-- Labels are at least 16 pixels apart on every axis, at 7 pixels a character. The program checks this
-  for each spacing that it tries.
-- With a chosen step, there are ticks only at its multiples, from 0 to the axis's end. Every one of
-  those has a tick, unless they'd be under 2 pixels apart.
-- Those ticks are evenly spaced. The axis has a "ticks every" notice exactly when they aren't one step
-  apart, and the notice gives the time between them exactly.
-- If the bit length that the axis is given is a whole number of ticks, the labels are evenly spaced, by
-  a time that divides a bit or is a whole number of bits.
+| Script | What it checks |
+|-|-|
+| picture.py | It compares the SVG and the first table with models of a line: to the nanosecond for fast clocks, and to about 0.01 pixel for those from 1 Hz to 400 kHz |
+| modes.py | It compares the checks, the advice, the picture's results and the exit code with a model |
+| ticks.py | It compares the time axis with a model, and checks that `--tick` changes nothing else |
+| text_overlap.py | It has Chromium lay out crowded pictures in a real font, and is skipped if there's no Chromium |
+| outputs.py, smoke.sh | They send the picture and the tables to files, pipes and full devices |
+| largest.sh, largest_step.sh | They run the longest pattern, at the ends of the ranges |
 
-The whole run:
-- The code that draws the picture and the code that writes the tables are given the same results, one
-  for each resistance in the order given.
-- `--tick` changes none of those figures, verdicts or suggestions.
-- The tables are printed only once the picture is saved.
-- If a run exits with 0 or 3, it has saved the picture and printed the tables, unless it only printed
-  the help. Of those two codes, it's 3 exactly when there's a mode and no resistance is ok.
-
-These are only tested:
-- Reading the options, refusing a split pattern, giving each line its load, and the defaults,
-  including each mode's sink limit and fastest clock.
-- That a run in which nothing goes wrong exits with 0 or 3, and not with some other code.
-- That the E24 list is right, that the suggestion is the middle value, how the runs are listed, the
-  order of the failed checks, and which value is shown when nothing fits. test/modes.py compares
-  these, the table of checks, the picture's results and the exit code with a model of its own.
-- Which stream the table goes to. It stays out of the picture, unless you send standard output and
-  standard error there too, as with `-o /dev/stdout 2>&1`.
-- That the curve 1 − e^(−t/RC) crosses 30% and 70% at those times, and that what's drawn stays close
-  to it.
-- The slew rate, the tables' rows, numbers and words, and that each panel's heading repeats them.
-  test/picture.py and test/modes.py compare them with models of their own.
-- That the SVG puts its panels, lanes, curves, shading, marks, cells and windows where they belong,
-  in the legend's colors, and that its time and voltage labels are right and apart. test/picture.py
-  measures the file in page coordinates: to the nanosecond for fast clocks, and to about 0.01 pixel
-  for those from 1 Hz to 400 kHz.
-- That each panel's axis uses the step that you gave and the true length of a bit, that each label sits
-  under its tick, that no more labels or ticks are thinned out than the rules ask, and the labels' unit.
-  Also that the notice appears once in the picture and once on standard error. test/ticks.py compares
-  these with a model of its own, and checks that the tables, the exit code and the rest of the picture
-  are the same as without `--tick`.
-- That no text overlaps or is cut off in a real font. test/text_overlap.py has Chromium lay out a few
-  crowded pictures, and is skipped if there's no Chromium. The scripts need python3.
-
-The range of each input is checked as it's read. Arithmetic and indexes that aren't proved safe are
-checked at run time.
+The other files in test/ are the scripts' helpers.
