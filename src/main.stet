@@ -8,9 +8,10 @@ import ./picture
 import ./report
 import ./results { Results }
 
-// Whether these are the results for the bus, the limits and the resistances that were given.
+// Whether these are the results for the bus, the mode and the resistances that were given.
 spec fn is_as_asked(given: Options, results: Results) -> Bool {
   identical(results, Results(given.bus(), given.limits(), given.pull_ups()))
+    and (results.advice is none) == (given.mode is none)
 }
 
 spec fn has_none_ok(results: Results) -> Bool {
